@@ -1,0 +1,27 @@
+// The program's memory. It's apart from the data memory and can't be written, so an instruction
+// is the same however early it's fetched.
+import ./instruction { Address, Instruction, address_count }
+
+pub const max_bytes = 2 * address_count
+
+pub type Program { instructions: [Instruction; address_count] }
+
+pub type LoadError = empty | half_an_instruction | too_long
+
+// Reads instructions of two bytes each, with the high byte first.
+pub fn Program.load(bytes: [u8]) -> Program {
+  claim succeeds == (0 < bytes.size <= max_bytes and bytes.size % 2 == 0)
+
+  if bytes.is_empty() { fail LoadError.empty }
+  if bytes.size > max_bytes { fail LoadError.too_long }
+  if bytes.size % 2 != 0 { fail LoadError.half_an_instruction }
+
+  var instructions = [Instruction.missing; address_count]
+  for at in 0..bytes.size / 2 {
+    instructions[at] = instruction.decode(bytes.load_be16(2 * at))
+  }
+
+  Program { instructions }
+}
+
+pub fn Program.at(self, address: Address) -> Instruction { @instructions[address] }
