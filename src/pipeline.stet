@@ -7,6 +7,15 @@ import ./state { Effect, Outcome, State, evaluate, state_after }
 
 pub type Stage = fetch | decode | execute | write
 
+pub fn Stage.previous(self) -> Stage? {
+  match self {
+    :fetch => none
+    :decode => :fetch
+    :execute => :decode
+    :write => :execute
+  }
+}
+
 // A stage goes round these in order. One that has nothing to pass on goes from working to empty.
 pub type Phase =
   | empty
@@ -101,7 +110,7 @@ fn Pipeline.is_locked(self) -> Bool {
 }
 
 pub fn Pipeline.make(edit self, move: Move) {
-  require @allows(move)
+  proved require @allows(move)
   claim @code == old @code
   claim @completed == old @completed + Int(move == :finish(:write))
 

@@ -1,4 +1,5 @@
-// Programs for the other modules' tests.
+// Programs and delays for the other modules' tests.
+import ./delays { Delays }
 import ./program { Program }
 
 pub fn program_of(words: [u16]) -> Program {
@@ -32,4 +33,22 @@ pub fn words_of(sketches: Sketches) -> List<u16> {
   }
 
   words + [0x0000]
+}
+
+// Generated delays. They're mostly small, so that events often tie, but a few are far longer.
+pub type Short = Int where 0 <= it <= 7
+pub data DelaySketch { lengths: [Short; 8] }
+
+pub fn delays_of(sketch: DelaySketch) -> Delays {
+  lengths = sketch.lengths.map(length => if length == 7 { 60 } else { length })
+  Delays {
+    fetch: lengths[0] + 1,
+    decode: lengths[1] + 1,
+    execute: lengths[2] + 1,
+    write: lengths[3] + 1,
+    carry: lengths[4],
+    memory: lengths[5],
+    handshake: lengths[6],
+    branch: lengths[7],
+  }
 }

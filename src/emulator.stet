@@ -1,0 +1,131 @@
+// Runs the pipeline in time. A stage starts as soon as it's allowed to, and every other move waits
+// in the event queue for its delay.
+import ./adder { rippled_chain }
+import ./delays { Delays }
+import ./event_queue { EventQueue, Source, Time }
+import ./instruction { Instruction }
+import ./pipeline { Move, Pipeline, Stage }
+import ./program { Program }
+import ./state { Registers, state_after }
+
+// A run can't be longer than this, or its times might not fit in 64 bits.
+pub const max_instructions = 10_000_000_000
+
+pub type Limit = Int where 1 <= it <= max_instructions
+
+pub type Emulator { pub readonly delays: Delays, pub readonly stages: Pipeline, queue: EventQueue }
+  // The queue has an event for everything that's under way, and for nothing else.
+  claim every stage: Stage {
+    (@queue.due(source_of(stage)) is not none)
+      == (@stages.latch(stage).phase is :working | :accepted)
+  }
+  claim (@queue.due(:branch) is none) == (@stages.redirection is none)
+
+table source_of(stage: Stage) -> Source {
+  :fetch   => :fetch
+  :decode  => :decode
+  :execute => :execute
+  :write   => :write
+}
+
+// Runs the program until it stops or has completed `limit` instructions, and calls `observe` after
+// each move.
+pub fn run<E>(
+  code: Program,
+  timing: Delays,
+  limit: Limit,
+  observe: fn(Emulator, Move) fails E,
+) -> Emulator {
+  // The answer doesn't depend on the delays.
+  claim if succeeds { result.stages.machine == state_after(code, limit) }
+
+  var running = Emulator { delays: timing, stages: Pipeline.new(code), queue: EventQueue.new() }
+  while running.stages.machine.stop is none and running.stages.completed < limit {
+    invariant running.stages.code == code and running.stages.completed <= limit
+
+    move = running.step()
+    observe(running, move)
+  }
+
+  proof stays_stopped(code, running.stages.completed, limit)
+  running
+}
+
+proof fn stays_stopped(code: Program, count: Int, later: Int) {
+  require 0 <= count <= later
+  claim if state_after(code, count).stop is not none {
+    state_after(code, later) == state_after(code, count)
+  }
+
+  if count < later { stays_stopped(code, count, later - 1) }
+}
+
+pub fn Emulator.now(self) -> Time { @queue.now }
+
+// Returns when the stage will finish its work, or hear that it was accepted.
+pub fn Emulator.due(self, stage: Stage) -> Time? { @queue.due(source_of(stage)) }
+
+fn Emulator.step(edit self) -> Move {
+  proved require @stages.machine.stop is none
+  claim (old @stages).allows(result)
+  claim @now() >= (old self).now()
+  claim @delays == old @delays
+  claim never allocates
+
+  // An instruction's time in execute follows the longest carry chain of the numbers that it adds.
+  claim if result == :start(:execute) and @stages.latch(:execute).work.color == @stages.live_color {
+    chain = actual_chain(@stages.latch(:execute).work.instruction, @stages.machine.registers)
+    @due(:execute) == some(@now() + @delays.execute + @delays.carry * chain)
+  }
+
+  // A stage finishes exactly when it was due to.
+  claim every stage: Stage {
+    if (old @stages).latch(stage).phase == :working {
+      (old self).due(stage) == if result == :finish(stage) { some(@now()) } else { @due(stage) }
+    }
+  }
+
+  if @try_start(:write) { return :start(:write) }
+  if @try_start(:execute) { return :start(:execute) }
+  if @try_start(:decode) { return :start(:decode) }
+  if @try_start(:fetch) { return :start(:fetch) }
+
+  prove any waited: Source { @queue.due(waited) is not none }  // The machine never jams.
+  source = @queue.advance() else panic("a running machine has an event to wait for")
+  move = match source {
+    :branch => Move.redirect
+    :write => end_of_wait(@stages, :write)
+    :execute => end_of_wait(@stages, :execute)
+    :decode => end_of_wait(@stages, :decode)
+    :fetch => end_of_wait(@stages, :fetch)
+  }
+
+  @stages.make(move)
+  if move == :finish(:execute) and @stages.latch(:execute).work.effect() is :jump(_) {
+    @queue.schedule(:branch, @delays.branch)
+  }
+
+  move
+}
+
+inline fn Emulator.try_start(edit self, stage: Stage) -> Bool {
+  if not @stages.allows(:start(stage)) { return false }
+  @stages.make(:start(stage))
+  @queue.schedule(source_of(stage), @delays.time_for(stage, @stages.latch(stage).work))
+  if stage.previous() is some(previous) { @queue.schedule(source_of(previous), @delays.handshake) }
+  true
+}
+
+fn end_of_wait(stages: Pipeline, stage: Stage) -> Move {
+  if stages.latch(stage).phase == :working { :finish(stage) } else { :acknowledge(stage) }
+}
+
+spec fn actual_chain(given: Instruction, registers: Registers) -> Int {
+  match given {
+    :add_constant(target, constant) => rippled_chain(registers[target], u32.wrap(constant), false)
+    :compute(:add, _, left, right) => rippled_chain(registers[left], registers[right], false)
+    :compute(:sub | :less, _, left, right) =>
+      rippled_chain(registers[left], ~registers[right], true)
+    else => 0
+  }
+}
