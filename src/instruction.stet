@@ -50,13 +50,18 @@ pub fn decode(word: u16) -> Instruction {
   }
 }
 
-pub fn Instruction.reads(self, register: Register) -> Bool {
+// Returns the registers that the instruction reads. If there's only one, it's given twice.
+pub fn Instruction.operands(self) -> (Register, Register)? {
   match self {
-    :halt | :set(_, _) | :illegal(_) | :missing => false
-    :append(only, _) | :add_constant(only, _) | :load(_, only) => register == only
-    :jump_if_zero(only, _) | :jump_unless_zero(only, _) => register == only
-    :compute(_, _, one, other) | :store(one, other) => register == one or register == other
+    :halt | :set(_, _) | :illegal(_) | :missing => none
+    :append(only, _) | :add_constant(only, _) | :load(_, only) => (only, only)
+    :jump_if_zero(only, _) | :jump_unless_zero(only, _) => (only, only)
+    :compute(_, _, one, other) | :store(one, other) => (one, other)
   }
+}
+
+pub fn Instruction.reads(self, register: Register) -> Bool {
+  @operands() is some((one, other)) and (register == one or register == other)
 }
 
 table mnemonic(operation: Operation) -> Str {
