@@ -8,6 +8,16 @@ pub type Program { instructions: [Instruction; address_count] }
 
 pub type LoadError = empty | half_an_instruction | too_long
 
+pub LoadError is Shown {
+  fn text(self) -> LogLine {
+    match self {
+      :empty => "the program is empty"
+      :half_an_instruction => "the program has an odd number of bytes, but an instruction takes two"
+      :too_long => "the program has more than {address_count} instructions"
+    }
+  }
+}
+
 // Reads instructions of two bytes each, with the high byte first.
 pub fn Program.load(bytes: [u8]) -> Program {
   claim succeeds == (0 < bytes.size <= max_bytes and bytes.size % 2 == 0)

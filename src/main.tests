@@ -1,0 +1,85 @@
+// These tests run the real main on a simulated machine.
+import server/scenarios { CommandResult, run_command, start_command, write_file }
+
+fn with_tool(scene: fn()) { scenarios.run(main, autostart: false, scene) }
+
+fn run_bytes(bytes: [u8], options: Str = "") -> CommandResult {
+  write_file("program", bytes)
+  run_command("program {options}".trim())
+}
+
+fn first_line(ran: CommandResult) -> (Int, Text) { (ran.exit_code, ran.stdout.cut('\n').0) }
+
+fn refusal(message: Str) -> CommandResult {
+  CommandResult { exit_code: 2, stderr: "unclocked: {message}\n" }
+}
+
+// Adds up the numbers from ten down to one, and stores the sum.
+const sum_to_ten: List<u8> = [
+  0x11, 0x0A, 0x42, 0x21, 0x31, 0xFF, 0xF1, 0x01, 0xD2, 0x00, 0x00, 0x00,
+]
+
+test "the summary has the answer and both machines' times" with scenarios {
+  stdout = """
+    halted at 05, after 33 instructions
+    r2 = 55
+    [0] = 55
+
+    self-timed  917 ns, with 18 stale instructions dropped
+    clocked     2,470 ns, in 65 cycles of 38 ns
+    speedup     2.69
+    additions   20, with a mean longest carry chain of 15.6 bits out of 32
+
+    """
+  with_tool(() => { expect run_bytes(sum_to_ten) == CommandResult { stdout } })
+}
+
+test "each delay's option sets that delay" with scenarios {
+  timing = Delays {
+    fetch: 3,
+    decode: 5,
+    execute: 7,
+    write: 11,
+    carry: 13,
+    memory: 17,
+    handshake: 19,
+    branch: 230,
+  }
+
+  options =
+    "--fetch 3 --decode 5 --execute 7 --write 11 --carry 13 --memory 17 --handshake 19 --branch 230"
+  var expected = List<u8>()
+  _ = report.run(Program.load(sum_to_ten), timing, 100, text => expected.extend(text))
+  with_tool(() => {
+    expect run_bytes(sum_to_ten, options).stdout.bytes == expected
+  })
+}
+
+test "a run that doesn't halt says why, in its output and its exit code" with scenarios {
+  with_tool(() => {
+    expect first_line(run_bytes([0x0B, 0xAD]))
+      == (1, "fault: illegal instruction at 00, after 1 instruction")
+    expect first_line(run_bytes([0x11, 0x01]))
+      == (1, "fault: ran past the end at 01, after 2 instructions")
+    expect first_line(run_bytes([0x31, 0xFF, 0xC2, 0x10]))
+      == (1, "fault: no memory word 4294967295 at 01, after 2 instructions")
+    expect first_line(run_bytes([0xE0, 0x00], "--limit 5"))
+      == (3, "reached the limit at 00, after 5 instructions")
+    expect first_line(run_bytes([0x00, 0x00], "--limit 1"))
+      == (0, "halted at 00, after 1 instruction")
+  })
+}
+
+test "bad programs and delays are refused" with scenarios {
+  with_tool(() => {
+    expect run_command("-", input: "") == refusal("the program is empty")
+    expect run_bytes([0])
+      == refusal("the program has an odd number of bytes, but an instruction takes two")
+    expect run_bytes(List.filled(514, u8(0)))
+      == refusal("the program has more than 256 instructions")
+    expect run_bytes(List.filled(512, u8(0))).exit_code == 0
+    expect run_command("nothing") == refusal("\"nothing\": no such file or folder")
+    expect run_command("- --fetch 0") == refusal("--fetch must be 1 to 1000000 (see --help)")
+    expect run_command("- --carry -1") == refusal("--carry must be 0 to 1000000 (see --help)")
+  })
+}

@@ -1,0 +1,80 @@
+// Runs a program on both machines, and prints what happened.
+import ./adder
+import ./clocked { Clocked }
+import ./delays { Delays }
+import ./emulator { Emulator, Limit }
+import ./pipeline { Move }
+import ./program { Program }
+import ./state { State, Stop }
+
+type Tally {
+  clock: Clocked = Clocked.new(),
+  dropped: Int = 0,
+  additions: Int = 0,
+  chain_total: Int = 0,
+}
+
+// Returns why the machine stopped, or none if it reached the limit.
+pub fn run<E>(code: Program, timing: Delays, limit: Limit, print: fn([u8]) fails E) -> Stop? {
+  var tally = Tally {}
+  ended = emulator.run(code, timing, limit, (running, move) => tally.count(running, move))
+  print(answer(ended.stages.machine, ended.stages.completed))
+  print("\n")
+  print(tally.comparison(ended))
+  ended.stages.machine.stop
+}
+
+fn Tally.count(edit self, running: Emulator, move: Move) {
+  if move == :start(:write) {
+    work = running.stages.latch(:write).work
+    _ = @clock.add(work)
+    if work.outcome?.carry_chain is some(chain) {
+      @additions += 1
+      @chain_total += chain
+    }
+  } else if move == :finish(:execute) and running.stages.latch(:execute).work.outcome is none {
+    @dropped += 1
+  }
+}
+
+// Says how the run ended, and lists the registers and memory words that aren't zero.
+fn answer(machine: State, completed: Int) -> Text {
+  ending = if machine.stop is some(reason) { describe(reason) } else { "reached the limit" }
+  count = completed.with_noun("instruction", "instructions")
+  var text = "{ending} at {machine.next_address.hex(2)}, after {count}\n"
+  for register, value in machine.registers {
+    if value != 0 { text.add("r{register} = {value}\n") }
+  }
+
+  for address, value in machine.memory {
+    if value != 0 { text.add("[{address}] = {value}\n") }
+  }
+
+  text
+}
+
+fn describe(reason: Stop) -> Text {
+  match reason {
+    :halted => "halted"
+    :illegal_instruction => "fault: illegal instruction"
+    :past_the_end => "fault: ran past the end"
+    :bad_address(address) => "fault: no memory word {address}"
+  }
+}
+
+fn Tally.comparison(self, ended: Emulator) -> Text {
+  period = clocked.period(ended.delays)
+  clocked_time = @clock.cycles * period
+  dropped = @dropped.with_noun("stale instruction", "stale instructions")
+  var text = "self-timed  {ended.now().with_commas()} ns, with {dropped} dropped\n"
+  text.add("clocked     {clocked_time.with_commas()} ns, ")
+  text.add("in {@clock.cycles.with_commas()} cycles of {period.with_commas()} ns\n")
+  text.add("speedup     {(F64(clocked_time) / F64(ended.now())).to_fixed(2)}\n")
+  if @additions > 0 {
+    mean = (F64(@chain_total) / F64(@additions)).to_fixed(1)
+    text.add("additions   {@additions.with_commas()}, ")
+    text.add("with a mean longest carry chain of {mean} bits out of {adder.word_bits}\n")
+  }
+
+  text
+}
