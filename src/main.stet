@@ -5,6 +5,7 @@ import cli
 import io
 import ./delays { Delay, Delays, StageDelay }
 import ./emulator { Limit, max_instructions }
+import ./hex
 import ./program { Program }
 import ./report
 
@@ -13,6 +14,7 @@ const standard = Delays {}
 // Runs a program on a processor without a clock, and on one with a clock. Delays are in ns.
 data Options {
   file: cli.FileOrDash,                    // the program's bytes, or - for standard input
+  hex: Bool,                               // PROGRAM is written in hex, with # comments
   limit: Limit = max_instructions,         // stop after this many instructions
   fetch: StageDelay = standard.fetch,      // time to fetch an instruction
   decode: StageDelay = standard.decode,    // time to decode one
@@ -49,6 +51,7 @@ table Exit      | code: u8 {
 
 fn read_program(options: Options) -> Program {
   input = io.reader_or_stdin(options.file.path())
+  if options.hex { return Program.load(hex.parse(input.read_all())) }
   bytes = input.read_all(max_bytes: program.max_bytes) catch io.Error { reason: :too_large, .. } {
     fail program.LoadError.too_long
   }

@@ -83,3 +83,28 @@ test "bad programs and delays are refused" with scenarios {
     expect run_command("- --carry -1") == refusal("--carry must be 0 to 1000000 (see --help)")
   })
 }
+
+const carries_example: [u8] = embed "../examples/carries.hex"
+const fibonacci_example: [u8] = embed "../examples/fibonacci.hex"
+const gcd_example: [u8] = embed "../examples/gcd.hex"
+
+test "the examples give their answers, whichever delay is long" with scenarios {
+  slow = each("fetch", "decode", "execute", "write", "carry", "memory", "handshake", "branch")
+  options = "--hex --{slow} 200"
+  with_tool(() => {
+    expect run_bytes(carries_example, options).stdout
+      .contains("after 7 instructions\nr1 = 255\nr2 = 1\nr3 = 2\nr4 = 256\n\n")
+    expect run_bytes(fibonacci_example, options).stdout.contains("[10] = 89\n[11] = 144\n\n")
+    expect run_bytes(gcd_example, options).stdout
+      .contains("instructions\nr1 = 21\nr2 = 21\nr3 = 1\n\n")
+  })
+}
+
+test "hex is read from standard input, and a mistake in it is refused" with scenarios {
+  with_tool(() => {
+    expect run_command("--hex -", input: "110a4221 31ff f101 d200 0000") == run_bytes(sum_to_ten)
+    expect run_command("--hex -", input: "1101\nhalt\n")
+      == refusal("line 2: expected pairs of hex digits, or a # comment")
+    expect run_command("--hex -", input: "# nothing\n") == refusal("the program is empty")
+  })
+}
