@@ -15,6 +15,7 @@ const standard = Delays {}
 data Options {
   file: cli.FileOrDash,                    // the program's bytes, or - for standard input
   hex: Bool,                               // PROGRAM is written in hex, with # comments
+  show: report.View = :table,              // what to print
   limit: Limit = max_instructions,         // stop after this many instructions
   fetch: StageDelay = standard.fetch,      // time to fetch an instruction
   decode: StageDelay = standard.decode,    // time to decode one
@@ -26,7 +27,7 @@ data Options {
   branch: Delay = standard.branch,         // time for a taken branch to reach fetch
 }
 
-Options is cli.Cli { file as "PROGRAM" }
+Options is cli.Cli { file as "PROGRAM", show as "--show" }
 
 fn Options.timing(self) -> Delays {
   Delays {
@@ -65,7 +66,7 @@ fn main() -> u8 {
 
   var exit = Exit.halted
   io.with_stdout(print => {
-    exit = match report.run(code, options.timing(), options.limit, print) {
+    exit = match report.run(code, options.timing(), options.limit, options.show, print) {
       some(:halted) => :halted
       some(_) => :fault
       none => :reached_limit

@@ -8,7 +8,11 @@ fn run_bytes(bytes: [u8], options: Str = "") -> CommandResult {
   run_command("program {options}".trim())
 }
 
-fn first_line(ran: CommandResult) -> (Int, Text) { (ran.exit_code, ran.stdout.cut('\n').0) }
+// Returns the exit code, and the line that says how the run ended.
+fn ending(bytes: [u8], options: Str = "") -> (Int, Text) {
+  ran = run_bytes(bytes, "--show summary {options}")
+  (ran.exit_code, ran.stdout.cut('\n').0)
+}
 
 fn refusal(message: Str) -> CommandResult {
   CommandResult { exit_code: 2, stderr: "unclocked: {message}\n" }
@@ -31,7 +35,9 @@ test "the summary has the answer and both machines' times" with scenarios {
     additions   20, with a mean longest carry chain of 15.6 bits out of 32
 
     """
-  with_tool(() => { expect run_bytes(sum_to_ten) == CommandResult { stdout } })
+  with_tool(() => {
+    expect run_bytes(sum_to_ten, "--show summary") == CommandResult { stdout }
+  })
 }
 
 test "each delay's option sets that delay" with scenarios {
@@ -49,7 +55,7 @@ test "each delay's option sets that delay" with scenarios {
   options =
     "--fetch 3 --decode 5 --execute 7 --write 11 --carry 13 --memory 17 --handshake 19 --branch 230"
   var expected = List<u8>()
-  _ = report.run(Program.load(sum_to_ten), timing, 100, text => expected.extend(text))
+  _ = report.run(Program.load(sum_to_ten), timing, 100, :table, text => expected.extend(text))
   with_tool(() => {
     expect run_bytes(sum_to_ten, options).stdout.bytes == expected
   })
@@ -57,16 +63,12 @@ test "each delay's option sets that delay" with scenarios {
 
 test "a run that doesn't halt says why, in its output and its exit code" with scenarios {
   with_tool(() => {
-    expect first_line(run_bytes([0x0B, 0xAD]))
-      == (1, "fault: illegal instruction at 00, after 1 instruction")
-    expect first_line(run_bytes([0x11, 0x01]))
-      == (1, "fault: ran past the end at 01, after 2 instructions")
-    expect first_line(run_bytes([0x31, 0xFF, 0xC2, 0x10]))
+    expect ending([0x0B, 0xAD]) == (1, "fault: illegal instruction at 00, after 1 instruction")
+    expect ending([0x11, 0x01]) == (1, "fault: ran past the end at 01, after 2 instructions")
+    expect ending([0x31, 0xFF, 0xC2, 0x10])
       == (1, "fault: no memory word 4294967295 at 01, after 2 instructions")
-    expect first_line(run_bytes([0xE0, 0x00], "--limit 5"))
-      == (3, "reached the limit at 00, after 5 instructions")
-    expect first_line(run_bytes([0x00, 0x00], "--limit 1"))
-      == (0, "halted at 00, after 1 instruction")
+    expect ending([0xE0, 0x00], "--limit 5") == (3, "reached the limit at 00, after 5 instructions")
+    expect ending([0x00, 0x00], "--limit 1") == (0, "halted at 00, after 1 instruction")
   })
 }
 
@@ -106,5 +108,22 @@ test "hex is read from standard input, and a mistake in it is refused" with scen
     expect run_command("--hex -", input: "1101\nhalt\n")
       == refusal("line 2: expected pairs of hex digits, or a # comment")
     expect run_command("--hex -", input: "# nothing\n") == refusal("the program is empty")
+  })
+}
+
+const carries_output: [u8] = embed "../examples/carries.out"
+
+test "the table has each stage's times on both machines" with scenarios {
+  with_tool(() => {
+    expect run_bytes(carries_example, "--hex").stdout.bytes == carries_output
+  })
+}
+
+test "a reader that goes away ends a program that would never halt" with scenarios {
+  with_tool(() => {
+    write_file("program", [0xE0, 0x00])
+    process = start_command("program")
+    process.close_output()
+    expect process.wait_for_exit(1m) == 141
   })
 }

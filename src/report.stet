@@ -6,8 +6,14 @@ import ./emulator { Emulator, Limit }
 import ./pipeline { Move }
 import ./program { Program }
 import ./state { State, Stop }
+import ./timetable { Timetable }
 
-type Tally {
+// What's printed before the summary.
+pub type View = table | summary
+
+type Report {
+  view: View,
+  rows: Timetable,
   clock: Clocked = Clocked.new(),
   dropped: Int = 0,
   additions: Int = 0,
@@ -15,25 +21,46 @@ type Tally {
 }
 
 // Returns why the machine stopped, or none if it reached the limit.
-pub fn run<E>(code: Program, timing: Delays, limit: Limit, print: fn([u8]) fails E) -> Stop? {
-  var tally = Tally {}
-  ended = emulator.run(code, timing, limit, (running, move) => tally.count(running, move))
+pub fn run<E>(
+  code: Program,
+  timing: Delays,
+  limit: Limit,
+  view: View,
+  print: fn([u8]) fails E,
+) -> Stop? {
+  var report = Report { view, rows: Timetable.new(clocked.period(timing)) }, line = ""
+  if view == :table { print(report.rows.heading()) }
+  ended = emulator.run(code, timing, limit, (running, move) => {
+    report.observe(running, move, edit line)
+    if not line.is_empty() {
+      print(line)
+      line.clear()
+    }
+  })
+
+  if view != :summary { print("\n") }
   print(answer(ended.stages.machine, ended.stages.completed))
   print("\n")
-  print(tally.comparison(ended))
+  print(report.comparison(ended))
   ended.stages.machine.stop
 }
 
-fn Tally.count(edit self, running: Emulator, move: Move) {
+fn Report.observe(edit self, running: Emulator, move: Move, edit out: Text) {
+  if @view == :table and move is :start(stage) { @rows.note_start(running, stage) }
   if move == :start(:write) {
     work = running.stages.latch(:write).work
-    _ = @clock.add(work)
+    cycles = @clock.add(work)
     if work.outcome?.carry_chain is some(chain) {
       @additions += 1
       @chain_total += chain
     }
+
+    if @view == :table { @rows.add_written(edit out, work, cycles) }
   } else if move == :finish(:execute) and running.stages.latch(:execute).work.outcome is none {
     @dropped += 1
+    if @view == :table {
+      @rows.add_dropped(edit out, running.stages.latch(:execute).work)
+    }
   }
 }
 
@@ -62,7 +89,7 @@ fn describe(reason: Stop) -> Text {
   }
 }
 
-fn Tally.comparison(self, ended: Emulator) -> Text {
+fn Report.comparison(self, ended: Emulator) -> Text {
   period = clocked.period(ended.delays)
   clocked_time = @clock.cycles * period
   dropped = @dropped.with_noun("stale instruction", "stale instructions")

@@ -1,0 +1,46 @@
+import ./reference { reference_step }
+import ./samples { DelaySketch, Sketches, delays_of, program_of, words_of }
+
+// Returns the lines that come before the summary.
+fn printed_lines(words: [u16], timing: Delays, view: View, limit: Limit = 20) -> List<Text> {
+  var bytes = List<u8>()
+  _ = run(program_of(words), timing, limit, view, text => bytes.extend(text))
+  bytes.utf8_lossy().cut_text("\n\n").0.lines().map(line => "{line}")
+}
+
+fn effects(words: [u16], timing: Delays = Delays {}) -> List<Text> {
+  printed_lines(words, timing, :table)[2..].map(row => "{row.cut_last('|').1 else ""}".trim())
+}
+
+test "the table shows each kind of effect" {
+  expect effects([0x1105, 0xD110, 0xC210, 0xE200, 0x0BAD])
+    == ["r1 = 5", "[5] = 5", "r2 = [5]", "not taken", "fault"]
+}
+
+test "a branch comes before what it abandons, even if those are dropped before it's written" {
+  expect effects([0xE003, 0x1101, 0x1202, 0x0000], Delays { write: 500 })
+    == ["taken", "dropped", "dropped", "halt"]
+}
+
+test "the table's columns line up with the longest delays" {
+  rows =
+    printed_lines([0xE001, 0x5100, 0x0000], Delays { fetch: 1_000_000, carry: 1_000_000 }, :table)
+  expect rows[1..].all(row => row.find_last('|') == rows[1].find_last('|'))
+}
+
+test "the rows that aren't dropped are the program's own path" (
+  sketches: Sketches,
+  delay_sketch: DelaySketch,
+) {
+  words = words_of(sketches)
+  var machine = State {}, color = "red"
+  for row in printed_lines(words, delays_of(delay_sketch), :table)[2..] {
+    expect row.contains(" {color} ") != row.ends_with("| dropped")
+    if row.ends_with("| dropped") { continue }
+    expect row.starts_with(machine.next_address.hex(2))
+    reference_step(words, edit machine)
+    if row.ends_with("| taken") {
+      color = if color == "red" { "blue" } else { "red" }
+    }
+  }
+}
