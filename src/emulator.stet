@@ -13,7 +13,7 @@ pub const max_instructions = 10_000_000_000
 
 pub type Limit = Int where 1 <= it <= max_instructions
 
-pub type Emulator { pub readonly delays: Delays, pub readonly stages: Pipeline, queue: EventQueue }
+pub type Emulator { delays: Delays, pub readonly stages: Pipeline, queue: EventQueue }
   // The queue has an event for everything that's under way, and for nothing else.
   claim every stage: Stage {
     (@queue.due(source_of(stage)) is not none)

@@ -57,7 +57,7 @@ pub type Pipeline {
   decode: Latch = Latch {},
   execute: Latch = Latch {},
   write: Latch = Latch {},
-  fetch_address: Address = 0,
+  pub readonly fetch_address: Address = 0,
   fetch_color: Color = :red,
 
   // Execute drops any instruction of the other color. One bit is enough: only an instruction of

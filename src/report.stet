@@ -3,16 +3,18 @@ import ./adder
 import ./clocked { Clocked }
 import ./delays { Delays }
 import ./emulator { Emulator, Limit }
+import ./event_log
 import ./pipeline { Move }
 import ./program { Program }
 import ./state { State, Stop }
 import ./timetable { Timetable }
 
 // What's printed before the summary.
-pub type View = table | summary
+pub type View = table | events | summary
 
 type Report {
   view: View,
+  period: Size,
   rows: Timetable,
   clock: Clocked = Clocked.new(),
   dropped: Int = 0,
@@ -28,8 +30,14 @@ pub fn run<E>(
   view: View,
   print: fn([u8]) fails E,
 ) -> Stop? {
-  var report = Report { view, rows: Timetable.new(clocked.period(timing)) }, line = ""
-  if view == :table { print(report.rows.heading()) }
+  period = clocked.period(timing)
+  var report = Report { view, period, rows: Timetable.new(period) }, line = ""
+  match view {
+    :table => print(report.rows.heading())
+    :events => print(event_log.heading)
+    :summary => {}
+  }
+
   ended = emulator.run(code, timing, limit, (running, move) => {
     report.observe(running, move, edit line)
     if not line.is_empty() {
@@ -46,6 +54,7 @@ pub fn run<E>(
 }
 
 fn Report.observe(edit self, running: Emulator, move: Move, edit out: Text) {
+  if @view == :events { event_log.add(edit out, running, move, @clocked_time()) }
   if @view == :table and move is :start(stage) { @rows.note_start(running, stage) }
   if move == :start(:write) {
     work = running.stages.latch(:write).work
@@ -63,6 +72,8 @@ fn Report.observe(edit self, running: Emulator, move: Move, edit out: Text) {
     }
   }
 }
+
+fn Report.clocked_time(self) -> Int { @clock.cycles * @period }
 
 // Says how the run ended, and lists the registers and memory words that aren't zero.
 fn answer(machine: State, completed: Int) -> Text {
@@ -90,12 +101,11 @@ fn describe(reason: Stop) -> Text {
 }
 
 fn Report.comparison(self, ended: Emulator) -> Text {
-  period = clocked.period(ended.delays)
-  clocked_time = @clock.cycles * period
+  clocked_time = @clocked_time()
   dropped = @dropped.with_noun("stale instruction", "stale instructions")
   var text = "self-timed  {ended.now().with_commas()} ns, with {dropped} dropped\n"
   text.add("clocked     {clocked_time.with_commas()} ns, ")
-  text.add("in {@clock.cycles.with_commas()} cycles of {period.with_commas()} ns\n")
+  text.add("in {@clock.cycles.with_commas()} cycles of {@period.with_commas()} ns\n")
   text.add("speedup     {(F64(clocked_time) / F64(ended.now())).to_fixed(2)}\n")
   if @additions > 0 {
     mean = (F64(@chain_total) / F64(@additions)).to_fixed(1)

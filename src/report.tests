@@ -44,3 +44,27 @@ test "the rows that aren't dropped are the program's own path" (
     }
   }
 }
+
+test "the event log follows a branch, a stale instruction and a long carry" {
+  lines = printed_lines([0xE002, 0x1101, 0x5100, 0x0000], Delays { fetch: 20 }, :events)
+  expect lines[..14].join("\n") == """
+          ns  stage    event
+           0  fetch    starts    red  00 jz r0 02
+          20  fetch    offers    red  00 jz r0 02
+          20  decode   accepts   red  00 jz r0 02
+          22  fetch    is acknowledged, and has room
+          22  fetch    starts    red  01 set r1 1
+          28  decode   offers    red  00 jz r0 02
+          28  execute  accepts   red  00 jz r0 02
+          30  decode   is acknowledged, and has room
+          34  execute  offers    red  00 jz r0 02, and turns blue
+          34  write    accepts   red  00 jz r0 02
+          36  execute  is acknowledged, and has room
+          38  fetch    turns blue, and goes to 02
+          40  write    completes red  00 jz r0 02, which the clocked machine does at 152
+    """
+  expect lines.has("      56  execute  drops     red  01 set r1 1")
+  expect lines.has("     110  execute  offers    blue 02 sub r1 r0 r0, after a carry chain of 32")
+  expect lines[lines.size - 1]
+    == "     124  write    completes blue 03 halt, which the clocked machine does at 304"
+}

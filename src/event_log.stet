@@ -1,0 +1,41 @@
+// A line for each move of the self-timed machine, in the order that they happen.
+import ./emulator { Emulator }
+import ./pipeline { Move, Stage }
+
+pub const heading = "      ns  stage    event\n"
+
+// `clocked_time` is when the clocked machine finishes the instruction that write last started.
+pub fn add(edit out: Text, running: Emulator, move: Move, clocked_time: Int) {
+  out.add("{running.now()}".pad_start(8))
+  match move {
+    :start(stage) =>
+      add_action(edit out, running, stage, if stage == :fetch { "starts" } else { "accepts" })
+    :finish(stage) => add_finish(edit out, running, stage, clocked_time)
+    :acknowledge(stage) => out.add("  {stage.name.pad_end(8)} is acknowledged, and has room")
+    :redirect => out.add(
+      "  fetch    turns {running.stages.live_color.name}, and goes to {running.stages.fetch_address.hex(2)}"
+    )
+  }
+
+  out.push('\n')
+}
+
+fn add_finish(edit out: Text, running: Emulator, stage: Stage, clocked_time: Int) {
+  work = running.stages.latch(stage).work
+  is_dropped = stage == :execute and work.outcome is none
+  verb = if stage == :write { "completes" } else if is_dropped { "drops" } else { "offers" }
+  add_action(edit out, running, stage, verb)
+  if stage == :write {
+    out.add(", which the clocked machine does at {clocked_time}")
+  }
+
+  if stage != :execute { return }
+  if work.outcome?.carry_chain is some(chain) { out.add(", after a carry chain of {chain}") }
+  if work.effect() is :jump(_) { out.add(", and turns {running.stages.live_color.name}") }
+}
+
+fn add_action(edit out: Text, running: Emulator, stage: Stage, verb: Str) {
+  work = running.stages.latch(stage).work
+  out.add("  {stage.name.pad_end(8)} {verb.pad_end(9)} {work.color.name.pad_end(4)} ")
+  out.add("{work.address.hex(2)} {work.instruction.assembly()}")
+}
