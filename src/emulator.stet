@@ -85,6 +85,7 @@ fn Emulator.step(edit self) -> Move {
     }
   }
 
+  // Each stage is named in a call of its own, so that the pipeline's choice of stage compiles away.
   if @try_start(:write) { return :start(:write) }
   if @try_start(:execute) { return :start(:execute) }
   if @try_start(:decode) { return :start(:decode) }
@@ -92,20 +93,23 @@ fn Emulator.step(edit self) -> Move {
 
   prove any waited: Source { @queue.due(waited) is not none }  // The machine never jams.
   source = @queue.advance() else panic("a running machine has an event to wait for")
-  move = match source {
-    :branch => Move.redirect
-    :write => end_of_wait(@stages, :write)
-    :execute => end_of_wait(@stages, :execute)
-    :decode => end_of_wait(@stages, :decode)
-    :fetch => end_of_wait(@stages, :fetch)
-  }
+  match source {
+    :branch => {
+      @stages.make(:redirect)
+      :redirect
+    }
+    :write => end_wait(edit @stages, :write)
+    :execute => {
+      move = end_wait(edit @stages, :execute)
+      if move is :finish(_) and @stages.latch(:execute).work.effect() is :jump(_) {
+        @queue.schedule(:branch, @delays.branch)
+      }
 
-  @stages.make(move)
-  if move == :finish(:execute) and @stages.latch(:execute).work.effect() is :jump(_) {
-    @queue.schedule(:branch, @delays.branch)
+      move
+    }
+    :decode => end_wait(edit @stages, :decode)
+    :fetch => end_wait(edit @stages, :fetch)
   }
-
-  move
 }
 
 inline fn Emulator.try_start(edit self, stage: Stage) -> Bool {
@@ -116,8 +120,16 @@ inline fn Emulator.try_start(edit self, stage: Stage) -> Bool {
   true
 }
 
-fn end_of_wait(stages: Pipeline, stage: Stage) -> Move {
-  if stages.latch(stage).phase == :working { :finish(stage) } else { :acknowledge(stage) }
+inline fn end_wait(edit stages: Pipeline, stage: Stage) -> Move {
+  proved require stages.allows(:finish(stage)) or stages.allows(:acknowledge(stage))
+
+  if stages.latch(stage).phase == :working {
+    stages.make(:finish(stage))
+    :finish(stage)
+  } else {
+    stages.make(:acknowledge(stage))
+    :acknowledge(stage)
+  }
 }
 
 spec fn actual_chain(given: Instruction, registers: Registers) -> Int {

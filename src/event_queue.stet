@@ -47,12 +47,17 @@ pub fn EventQueue.advance(edit self) -> Source? {
   claim @now >= old @now
   claim never allocates
 
-  var earliest = Source.branch, time = @slots[0]
+  var earliest = vacant
+  for slot in @slots { earliest = min(earliest, slot) }
+  @now = try Time.of(earliest)
+
+  // Searching again is faster than keeping the position, since these branches are well predicted.
   for source in Source.all {
-    if @slots[Int(source)] < time { (earliest, time) = (source, @slots[Int(source)]) }
+    if @slots[Int(source)] == earliest {
+      @slots[Int(source)] = vacant
+      return source
+    }
   }
 
-  @now = try Time.of(time)
-  @slots[Int(earliest)] = vacant
-  earliest
+  panic("some slot has the earliest time")
 }

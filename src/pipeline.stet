@@ -87,7 +87,7 @@ pub fn Pipeline.latch(self, stage: Stage) -> Latch {
   }
 }
 
-pub fn Pipeline.allows(self, move: Move) -> Bool {
+pub inline fn Pipeline.allows(self, move: Move) -> Bool {
   @machine.stop is none and match move {
     :start(:fetch) => @fetch.phase == :empty
     :start(:decode) => @decode.phase == :empty and @fetch.phase == :offering
@@ -109,7 +109,7 @@ fn Pipeline.is_locked(self) -> Bool {
   @decode.work.color == @live_color and @decode.work.instruction.reads(register)
 }
 
-pub fn Pipeline.make(edit self, move: Move) {
+pub inline fn Pipeline.make(edit self, move: Move) {
   proved require @allows(move)
   claim @code == old @code
   claim @completed == old @completed + Int(move == :finish(:write))
@@ -138,7 +138,7 @@ pub fn Pipeline.make(edit self, move: Move) {
   }
 }
 
-fn Pipeline.start(edit self, stage: Stage) {
+inline fn Pipeline.start(edit self, stage: Stage) {
   proved require @allows(:start(stage))
 
   match stage {
@@ -170,7 +170,7 @@ fn hand_over(edit sender: Latch, edit receiver: Latch) {
   sender.phase = :accepted
 }
 
-fn Pipeline.finish(edit self, stage: Stage) {
+inline fn Pipeline.finish(edit self, stage: Stage) {
   proved require @allows(:finish(stage))
 
   match stage {

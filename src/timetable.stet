@@ -81,7 +81,9 @@ fn add_effect(edit out: Text, effect: Effect) {
 
 // A number that's too wide for its column pushes the rest of the row along.
 fn add_cell(edit out: Text, number: Int, width: Size) {
-  out.add(" {"{number}".pad_start(width - 1)}")
+  digits = if number == 0 { 1 } else { number.ilog10() + 1 }
+  add_spaces(edit out, max(width - digits, 1))
+  out.add_int(number)
 }
 
 fn add_spaces(edit out: Text, count: Size) {
