@@ -60,6 +60,13 @@ proof fn stays_stopped(code: Program, count: Int, later: Int) {
   if count < later { stays_stopped(code, count, later - 1) }
 }
 
+// Until the machine stops, some stage can start or some event is due.
+pub proof fn never_jams(running: Emulator) {
+  require running.stages.machine.stop is none
+  claim (any stage: Stage { running.stages.allows(:start(stage)) })
+    or (any source: Source { running.queue.due(source) is not none })
+}
+
 pub fn Emulator.now(self) -> Time { @queue.now }
 
 // Returns when the stage will finish its work, or hear that it was accepted.
@@ -91,8 +98,7 @@ fn Emulator.step(edit self) -> Move {
   if @try_start(:decode) { return :start(:decode) }
   if @try_start(:fetch) { return :start(:fetch) }
 
-  prove any waited: Source { @queue.due(waited) is not none }  // The machine never jams.
-  source = @queue.advance() else panic("a running machine has an event to wait for")
+  source = @queue.advance() else panic("the machine never jams")
   match source {
     :branch => {
       @stages.make(:redirect)

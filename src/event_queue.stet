@@ -45,6 +45,7 @@ pub fn EventQueue.advance(edit self) -> Source? {
   }
 
   claim @now >= old @now
+  claim never panics
   claim never allocates
 
   var earliest = vacant
