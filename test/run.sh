@@ -1,0 +1,50 @@
+#!/bin/sh
+# Runs the built program, $PROGRAM, on its largest program and delays, and with real pipes.
+set -eu
+
+# Runs a command, saves what it prints in the files out and err, and checks its exit code.
+exits_with() {
+  wanted=$1
+  shift
+  code=0
+  "$@" > out 2> err || code=$?
+  [ "$code" = "$wanted" ] || { echo "$*: exited with $code, not $wanted: $(cat err)"; exit 1; }
+}
+
+has_line() {
+  grep -qxF -- "$1" out || { echo "no line '$1' in: $(cat out)"; exit 1; }
+}
+
+# All 256 addresses hold `addi r1 -1`, which is the bytes 31 ff, so the program goes round forever.
+for _ in $(seq 256); do printf '\061\377'; done > countdown
+
+longest=
+for delay in fetch decode execute write carry memory handshake branch; do
+  longest="$longest --$delay 1000000"
+done
+
+# Ten million instructions give the same answer with the usual delays and with the longest.
+for delays in "" "$longest"; do
+  exits_with 3 "$PROGRAM" countdown --show summary --limit 10000000 $delays
+  has_line 'reached the limit at 80, after 10,000,000 instructions'
+  has_line 'r1 = 4284967296'
+done
+has_line 'clocked     660,000,066,000,000 ns, in 20,000,002 cycles of 33,000,000 ns'
+
+# While one branch's news crawls back, a million stale instructions are dropped. They include
+# writes, a store, a halt and the branch itself, over and over.
+echo '1107 E005 1209 D100 0000 0000' > stale.hex
+exits_with 0 "$PROGRAM" --hex stale.hex --show summary \
+  --fetch 1 --decode 1 --execute 1 --write 1 --handshake 0 --branch 1000000
+printf 'halted at 05, after 3 instructions\nr1 = 7\n\n' > expected
+head -n 3 out | diff expected -
+has_line 'self-timed  1,000,008 ns, with 1,000,002 stale instructions dropped'
+
+# An endless run streams its rows, and ends when its reader goes away.
+[ "$("$PROGRAM" countdown | head -n 100000 | wc -l)" -eq 100000 ]
+
+if [ -w /dev/full ]; then
+  code=0
+  "$PROGRAM" countdown > /dev/full 2> err || code=$?
+  [ "$code" = 4 ] || { echo "lost output gave exit code $code"; exit 1; }
+fi
