@@ -11,3 +11,12 @@ SPEC.md leaves the machine to be invented. These are the readings that its owner
 3. An addition's time follows its longest actual carry chain.
 4. An instruction fetched from an abandoned path never writes anything, and never stops the machine.
 5. The machine never jams, its fixed event queue never loses an event, and time never runs backward.
+
+## Other rules
+- The address after ff is 00, so a program of all 256 instructions can't run past its end.
+- A halt or a fault goes through write like any instruction, and counts as one. The run's time ends there, and what's still in fetch and decode gets no row and isn't counted as dropped.
+- A stale instruction takes execute's base delay, and doesn't wait for registers.
+- Events that are due together happen in this order: a branch's news, then write, execute, decode and fetch. So a fetch that starts just as the news arrives uses the new address. One that's under way finishes, with the old color.
+- A stage's own delay is at least 1 ns, and the other delays may be 0.
+- The summary lists only the registers and memory words that aren't zero. Instruction addresses are printed in hex, as are illegal words, and all other numbers in decimal.
+- The report goes to standard output even after a fault. A closed pipe ends the run with 141.
