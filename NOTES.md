@@ -18,5 +18,6 @@ SPEC.md leaves the machine to be invented. These are the readings that its owner
 - A stale instruction takes execute's base delay, and doesn't wait for registers.
 - Events that are due together happen in this order: a branch's news, then write, execute, decode and fetch. So a fetch that starts just as the news arrives uses the new address. One that's under way finishes, with the old color.
 - A stage's own delay is at least 1 ns, and the other delays may be 0.
+- Hex may have any amount of comments and whitespace, and is read in constant memory. It's refused at its first mistake or its 513th byte, whichever comes first.
 - The summary lists only the registers and memory words that aren't zero. Instruction addresses are printed in hex, as are illegal words, and all other numbers in decimal.
 - The report goes to standard output even after a fault. A closed pipe ends the run with 141.

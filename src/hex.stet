@@ -1,5 +1,5 @@
 // Reads a program's bytes from hex, so that it can be written and commented in a text editor.
-import codec
+import ./program { LoadError, max_bytes }
 
 pub type NotHex { line_number: Int }
 
@@ -9,15 +9,52 @@ pub NotHex is Shown {
   }
 }
 
-// Whitespace may come between bytes, and # begins a comment.
-pub fn parse(text: [u8]) -> List<u8> {
-  var bytes = List<u8>(), line_number = 0
-  for line in text.split('\n') {
-    line_number += 1
-    for word in line.cut('#').0.words() {
-      bytes.append(codec.from_hex(word) else fail NotHex { line_number })
+// Takes the text a piece at a time and keeps none of it, so comments can be of any length.
+pub type Parser {
+  bytes: List<u8> = [],
+  high_digit: Digit? = none,
+  is_in_comment: Bool = false,
+  line_number: Int = 1,
+}
+  // However long the text is, no more than a program's worth is kept.
+  claim @bytes.size <= max_bytes
+
+type Digit = u8 where it < 16
+
+pub fn Parser.new() -> Parser { Parser {} }
+
+// Whitespace may come between bytes, and # begins a comment. A piece may end anywhere.
+pub fn Parser.add(edit self, piece: [u8]) {
+  for character in piece {
+    if not @is_in_comment { @add_code(character) }
+    if character == '\n' {
+      @is_in_comment = false
+      @line_number += 1
     }
   }
+}
 
-  bytes
+fn Parser.add_code(edit self, character: u8) {
+  if character.is_space() or character == '#' {
+    @check_between_bytes()
+    @is_in_comment = character == '#'
+    return
+  }
+
+  digit = Digit(u8(character.to_digit(16) else fail NotHex { line_number: @line_number }))
+  if @high_digit.take() is some(high) {
+    if @bytes.size == max_bytes { fail LoadError.too_long }
+    @bytes.push(16 * high + digit)
+  } else {
+    @high_digit = digit
+  }
+}
+
+pub fn Parser.finish(self) -> List<u8> {
+  @check_between_bytes()
+  @bytes
+}
+
+fn Parser.check_between_bytes(self) {
+  if @high_digit is not none { fail NotHex { line_number: @line_number } }
 }

@@ -1,6 +1,64 @@
+import codec
+
+fn parse(text: [u8], piece_size: Size = 4096) -> List<u8> {
+  var parser = Parser.new()
+  for piece in text.chunks(piece_size) { parser.add(piece) }
+  parser.finish()
+}
+
 expect parse("110a 42 21\r\n\n\tF101# jnz 00\n# 1234\n0000")
   == [0x11, 0x0A, 0x42, 0x21, 0xF1, 0x01, 0, 0]
 
 expect parse("") == []
 expect parse("1100\n110\n") fails NotHex { line_number: 2 }
 expect parse("1100 set r1 0") fails NotHex { line_number: 1 }
+
+test "the first byte that a program has no room for is refused" {
+  expect parse("00 ".repeat(512) + "# 00").size == 512
+  expect parse("00 ".repeat(513) + "not hex") fails LoadError.too_long
+}
+
+// Reads the whole text at once, by lines and then by words.
+fn parse_plainly(text: [u8]) -> List<u8> {
+  var bytes = List<u8>()
+  for index, line in text.split('\n').list() {
+    for word in line.cut('#').0.words() {
+      bytes.append(codec.from_hex(word) else fail NotHex { line_number: index + 1 })
+    }
+  }
+
+  bytes
+}
+
+fn expect_plain_answer(text: [u8], piece_size: Size) {
+  expected = parse_plainly(text) catch e {
+    expect parse(text, piece_size) fails NotHex(actual) and actual == e
+    return
+  }
+
+  expect parse(text, piece_size) == expected
+}
+
+test "every character is read as the plain parser reads it, wherever it stands" {
+  (before, after) = each(("", ""), ("1", ""), ("", "1"), ("12", "34"), ("1", "2"), ("#", "zz"))
+  for character in 0..256 {
+    expect_plain_answer(concat([before, [u8(character)], after]), 1)
+  }
+}
+
+table Token | spelling: Str {
+  byte      | "0f"
+  word      | "A9c3"
+  digit     | "7"
+  space     | " "
+  newline   | "\n"
+  comment   | "#"
+  other     | "g"
+}
+
+type Tokens = List<Token> where it.size <= 40
+type PieceSize = Int where 1 <= it <= 9
+
+test "it doesn't matter where the pieces end" (tokens: Tokens, piece_size: PieceSize) {
+  expect_plain_answer(tokens.map(token => token.spelling).join(""), piece_size)
+}

@@ -52,12 +52,18 @@ table Exit      | code: u8 {
 
 fn read_program(options: Options) -> Program {
   input = io.reader_or_stdin(options.file.path())
-  if options.hex { return Program.load(hex.parse(input.read_all())) }
+  if options.hex { return Program.load(read_hex(input)) }
   bytes = input.read_all(max_bytes: program.max_bytes) catch io.Error { reason: :too_large, .. } {
     fail program.LoadError.too_long
   }
 
   Program.load(bytes)
+}
+
+fn read_hex(take input: io.Reader) -> List<u8> {
+  var parser = hex.Parser.new()
+  for piece in take input { parser.add(piece) }
+  parser.finish()
 }
 
 fn main() -> u8 {

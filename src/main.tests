@@ -111,6 +111,16 @@ test "hex is read from standard input, and a mistake in it is refused" with scen
   })
 }
 
+test "hex may have comments of any length, but no more instructions than raw bytes" with scenarios {
+  with_tool(() => {
+    expect ending("11 # {"x".repeat(100_000)}\n01 0000", "--hex")
+      == (0, "halted at 01, after 2 instructions")
+    expect run_bytes("0000\n".repeat(256), "--hex").exit_code == 0
+    expect run_bytes("0000\n".repeat(257), "--hex")
+      == refusal("the program has more than 256 instructions")
+  })
+}
+
 const carries_output: [u8] = embed "../examples/carries.out"
 
 test "the table has each stage's times on both machines" with scenarios {

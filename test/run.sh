@@ -40,6 +40,18 @@ printf 'halted at 05, after 3 instructions\nr1 = 7\n\n' > expected
 head -n 3 out | diff expected -
 has_line 'self-timed  1,000,008 ns, with 1,000,002 stale instructions dropped'
 
+# Endless input is refused as soon as it can't be a program.
+exits_with 2 "$PROGRAM" /dev/zero
+grep -qF 'more than 256 instructions' err
+exits_with 2 "$PROGRAM" --hex /dev/zero
+grep -qF 'line 1: expected pairs of hex digits' err
+yes 0000 | exits_with 2 "$PROGRAM" --hex -
+grep -qF 'more than 256 instructions' err
+
+# A program may come after a million lines of comments.
+{ yes '# a remark' | head -n 1000000; echo 0000; } | exits_with 0 "$PROGRAM" --hex -
+has_line 'halted at 00, after 1 instruction'
+
 # An endless run streams its rows, and ends when its reader goes away.
 [ "$("$PROGRAM" countdown | head -n 100000 | wc -l)" -eq 100000 ]
 
