@@ -1,5 +1,5 @@
 import ./emulator
-import ./samples { Sketches, program_of, words_of }
+import ./samples { ProgramSketch, program_of, words_of }
 
 test period {
   Delays {}                => 38
@@ -40,9 +40,11 @@ test cycles_for {
   [0xE001, 0x0000]         => 7  // A taken branch costs two.
 }
 
-test "the clocked times are the self-timed machine's when it's in lockstep" (sketches: Sketches) {
+test "the clocked times are the self-timed machine's when it's in lockstep" (
+  sketch: ProgramSketch,
+) {
   var clock = Clocked.new(), times = [[0; 4]; 4]
-  _ = emulator.run(program_of(words_of(sketches)), lockstep, 60, (running, move) => match move {
+  _ = emulator.run(program_of(words_of(sketch)), lockstep, 60, (running, move) => match move {
     :start(stage) => if stage.previous() is some(sender) { times[Int(stage)] = times[Int(sender)] }
     :finish(stage) => {
       times[Int(stage)][Int(stage)] = running.now()

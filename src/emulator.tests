@@ -1,5 +1,7 @@
 import ./reference { reference_answer, reference_step }
-import ./samples { DelaySketch, Sketches, delays_of, program_of, words_of }
+import ./samples {
+  DelaySketch, ProgramSketch, delays_of, program_of, stopping_programs, uneven_delays, words_of,
+}
 import ./state { State }
 
 // The times at which each stage finished, from fetch to write.
@@ -34,8 +36,8 @@ test "a run that never halts ends at its limit" {
   expect ended.stages.machine.stop is none
 }
 
-test "any delays give the reference's answer" (sketches: Sketches, delay_sketch: DelaySketch) {
-  words = words_of(sketches)
+test "any delays give the reference's answer" (sketch: ProgramSketch, delay_sketch: DelaySketch) {
+  words = words_of(sketch)
   ended = run(program_of(words), delays_of(delay_sketch), 60, (_, _) => {})
   expect ended.stages.machine == reference_answer(words, 60)
 }
@@ -67,6 +69,7 @@ fn modeled_finishes(words: [u16], timing: Delays, limit: Int) -> Finishes {
     sources: List<u16> = match opcode {
       0 | 1 => []
       2 | 3 | 14 | 15 => [d]
+      12 | 13 if b != 0 => []
       12 => [a]
       13 => [d, a]
       else => [a, b]
@@ -99,8 +102,7 @@ fn modeled_finishes(words: [u16], timing: Delays, limit: Int) -> Finishes {
   times
 }
 
-test "every stage finishes when the model says" (sketches: Sketches, delay_sketch: DelaySketch) {
-  (words, timing) = (words_of(sketches), delays_of(delay_sketch))
+fn expect_modeled_finishes(words: [u16], timing: Delays) {
   actual = finishes(words, timing, 40)
   expected = modeled_finishes(words, timing, 40)
 
@@ -110,4 +112,14 @@ test "every stage finishes when the model says" (sketches: Sketches, delay_sketc
   }
 
   expect actual[3] == expected[3]
+}
+
+test "every stage finishes when the model says" (sketch: ProgramSketch, delay_sketch: DelaySketch) {
+  expect_modeled_finishes(words_of(sketch), delays_of(delay_sketch))
+}
+
+test "each way to stop takes the time that the model says" {
+  for words in stopping_programs() {
+    for timing in uneven_delays() { expect_modeled_finishes(words, timing) }
+  }
 }

@@ -1,6 +1,6 @@
 import random
 import ./reference { reference_step }
-import ./samples { Sketches, program_of, words_of }
+import ./samples { ProgramSketch, program_of, words_of }
 
 fn Pipeline.allowed_moves(self) -> List<Move> {
   var moves: List<Move> = [:redirect]
@@ -51,8 +51,8 @@ test "whatever is fetched while a branch's news is late does nothing" {
   expect pipeline.machine == expected
 }
 
-test "moves in any order keep in step with the reference" (sketches: Sketches, seed: u32) {
-  words = words_of(sketches)
+test "moves in any order keep in step with the reference" (sketch: ProgramSketch, seed: u32) {
+  words = words_of(sketch)
   var pipeline = Pipeline.new(program_of(words)), expected = State {}, rng = random.new(seed)
   for _ in 0..600 {
     if expected.stop is not none { break }

@@ -1,5 +1,5 @@
 import ./reference { reference_step }
-import ./samples { DelaySketch, Sketches, delays_of, program_of, words_of }
+import ./samples { DelaySketch, ProgramSketch, delays_of, program_of, words_of }
 
 // Returns the lines that come before the summary.
 fn printed_lines(words: [u16], timing: Delays, view: View, limit: Limit = 20) -> List<Text> {
@@ -29,10 +29,10 @@ test "the table's columns line up with the longest delays" {
 }
 
 test "the rows that aren't dropped are the program's own path" (
-  sketches: Sketches,
+  sketch: ProgramSketch,
   delay_sketch: DelaySketch,
 ) {
-  words = words_of(sketches)
+  words = words_of(sketch)
   var machine = State {}, color = "red"
   for row in printed_lines(words, delays_of(delay_sketch), :table)[2..] {
     expect row.contains(" {color} ") != row.ends_with("| dropped")

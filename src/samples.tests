@@ -12,27 +12,62 @@ pub fn program_of(words: [u16]) -> Program {
 // other, and jumps often land in the program.
 pub data Sketch { opcode: Digit, first: Few, second: Few, third: Few, byte: u8 }
 
+pub data ProgramSketch { body: Sketches, ending: Ending }
+
 pub type Sketches = List<Sketch> where it.size <= 24
 pub type Digit = u16 where it < 16
 pub type Few = u16 where it < 4
+pub type Ending = halt | fall_off | wrap_around
 
-pub fn words_of(sketches: Sketches) -> List<u16> {
+pub fn words_of(sketch: ProgramSketch) -> List<u16> {
   // These give the registers something to work on.
   var words: List<u16> = [0x1103, 0x12C9, 0x33F7]
-  size = words.size + sketches.size + 1
-  for sketch in sketches {
-    low_byte = match sketch.opcode {
-      0x0 => u16(0)
-      0x1..=0x3 => u16(sketch.byte)
-      0xC | 0xD => sketch.second << 4
-      0xE | 0xF => u16(Int(sketch.byte) % size)
-      else => (sketch.second << 4) | sketch.third
-    }
 
-    words.push((sketch.opcode << 12) | (sketch.first << 8) | low_byte)
+  // A jump may land on the ending, or just past it.
+  destinations = words.size + sketch.body.size + 2
+  for each_sketch in sketch.body { words.push(word_of(each_sketch, destinations)) }
+  match sketch.ending {
+    :halt => words.push(0x0000)
+    :fall_off => {}
+    :wrap_around => {
+      words.push(0xEFFE)  // jz r15 fe, which is always taken
+      words.grow_to(256, 0x3001)
+    }
   }
 
-  words + [0x0000]
+  words
+}
+
+fn word_of(sketch: Sketch, destinations: Int) -> u16 {
+  // One load or store in four is illegal, as is any word below 1000 but 0000.
+  stray_digit = if sketch.byte % 4 == 3 { u16(sketch.byte % 16) } else { 0 }
+  low_byte = match sketch.opcode {
+    0x0 => stray_digit
+    0x1..=0x3 => u16(sketch.byte)
+    0xC | 0xD => (sketch.second << 4) | stray_digit
+    0xE | 0xF => u16(Int(sketch.byte) % destinations)
+    else => (sketch.second << 4) | sketch.third
+  }
+
+  (sketch.opcode << 12) | (sketch.first << 8) | low_byte
+}
+
+// Each way to stop, right after each kind of instruction that it might wrongly wait for or be
+// abandoned by. Generated programs meet these only by chance.
+pub fn stopping_programs() -> List<List<u16>> {
+  // r2 is too large for an address. The jumps land on the stop, on what follows it, and nowhere.
+  leads: List<u16> = [0x1105, 0x32FF, 0x5100, 0xC100, 0xD200, 0xE002, 0xE003, 0xE080, 0xF000]
+  stops: List<List<u16>> = [
+    [],
+    [0x0000],
+    [0x0111],
+    [0xC011],
+    [0xD10F],
+    [0xC120],
+    [0xD120],
+    [0xC121, 0x3101],
+  ]
+  leads.flat_map(lead => stops.map(stop => [u16(0x32F7), lead] + stop))
 }
 
 // Generated delays. They're mostly small, so that events often tie, but a few are far longer.
@@ -51,4 +86,13 @@ pub fn delays_of(sketch: DelaySketch) -> Delays {
     handshake: lengths[6],
     branch: lengths[7],
   }
+}
+
+// The usual delays, the shortest, and then each one in turn far longer than the rest.
+pub fn uneven_delays() -> List<Delays> {
+  [Delays {}] + List.filled_by(9, long => {
+    var lengths: [Short; 8] = [0; 8]
+    if long > 0 { lengths[long - 1] = 7 }
+    delays_of(DelaySketch { lengths })
+  })
 }

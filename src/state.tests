@@ -1,5 +1,5 @@
 import ./reference { reference_answer, reference_step }
-import ./samples { Sketches, program_of, words_of }
+import ./samples { ProgramSketch, program_of, words_of }
 
 fn answer(words: [u16], limit: Int = 100) -> State {
   code = program_of(words)
@@ -40,7 +40,7 @@ test "every word does what the reference does" {
   }
 }
 
-test "programs do what the reference does" (sketches: Sketches) {
-  words = words_of(sketches)
+test "programs do what the reference does" (sketch: ProgramSketch) {
+  words = words_of(sketch)
   expect answer(words) == reference_answer(words, 100)
 }
