@@ -1,5 +1,6 @@
 import ./emulator
 import ./samples { ProgramSketch, program_of, words_of }
+import ./timing_model { modeled_run }
 
 test period {
   Delays {}                => 38
@@ -54,4 +55,17 @@ test "the clocked times are the self-timed machine's when it's in lockstep" (
     }
     else => {}
   })
+}
+
+test "the clocked times are the model's" (sketch: ProgramSketch) {
+  words = words_of(sketch)
+  var clock = Clocked.new(), cycles = List<List<Int>>()
+  _ = emulator.run(program_of(words), Delays {}, 60, (running, move) => {
+    if move == :finish(:write) {
+      cycles.push(copy clock.add(running.stages.latch(:write).work)[..])
+    }
+  })
+
+  completed = modeled_run(words, Delays {}, 60).passages.filter(passage => not passage.is_stale())
+  expect cycles == completed.map(passage => passage.clocked_cycles)
 }
