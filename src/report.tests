@@ -1,11 +1,20 @@
+import ./instruction { Instruction }
+import ./pipeline { Stage }
 import ./reference { reference_step }
-import ./samples { DelaySketch, ProgramSketch, delays_of, program_of, words_of }
+import ./samples {
+  DelaySketch, ProgramSketch, delays_of, program_of, stopping_programs, uneven_delays, words_of,
+}
+import ./timing_model { ModeledRun, Passage, modeled_run }
+
+fn printed(words: [u16], timing: Delays, view: View, limit: Limit) -> Text {
+  var bytes = List<u8>()
+  _ = run(program_of(words), timing, limit, view, text => bytes.extend(text))
+  bytes.utf8_lossy()
+}
 
 // Returns the lines that come before the summary.
 fn printed_lines(words: [u16], timing: Delays, view: View, limit: Limit = 20) -> List<Text> {
-  var bytes = List<u8>()
-  _ = run(program_of(words), timing, limit, view, text => bytes.extend(text))
-  bytes.utf8_lossy().cut_text("\n\n").0.lines().map(line => "{line}")
+  printed(words, timing, view, limit).cut_text("\n\n").0.lines().map(line => "{line}")
 }
 
 fn effects(words: [u16], timing: Delays = Delays {}) -> List<Text> {
@@ -67,4 +76,207 @@ test "the event log follows a branch, a stale instruction and a long carry" {
   expect lines.has("     110  execute  offers    blue 02 sub r1 r0 r0, after a carry chain of 32")
   expect lines[lines.size - 1]
     == "     124  write    completes blue 03 halt, which the clocked machine does at 304"
+}
+
+// The rest of this file compares what's printed with the timing model.
+
+// Leaves one space between words, since the examples above cover the layout.
+fn unpadded(line: Str) -> Text { line.words().list().join(" ") }
+
+fn assembly_at(words: [u16], address: u8) -> Text {
+  (words.get(address).map(instruction.decode) else Instruction.missing).assembly()
+}
+
+fn modeled_rows(words: [u16], model: ModeledRun) -> List<Text> {
+  var rows = List<Text>(), machine = State {}
+  for passage in model.passages {
+    effect = if passage.is_stale() { "dropped" } else { step_and_describe(words, edit machine) }
+    labels = "{passage.address.hex(2)} {assembly_at(words, passage.address)} {passage.color}"
+    chain = passage.chain.map(length => "{length}") else ""
+    self_timed = passage.finishes.map(time => "{time}").join(" ")
+    clocked_times = passage.clocked_cycles.map(cycle => "{cycle * model.period}").join(" ")
+    rows.push(unpadded("{labels} {chain} | {self_timed} | {clocked_times} | {effect}"))
+  }
+
+  rows
+}
+
+fn step_and_describe(words: [u16], edit machine: State) -> Text {
+  word = words.get(machine.next_address) else 0
+  (opcode, d) = (word >> 12, (word >> 8) & 15)
+  pointer = machine.registers[(word >> 4) & 15]
+  reference_step(words, edit machine)
+  if machine.stop is some(reason) {
+    return if reason == :halted { "halt" } else { "fault" }
+  }
+
+  value = machine.registers[d]
+  match opcode {
+    12 => "r{d} = [{pointer}]"
+    13 => "[{pointer}] = {value}"
+    14 | 15 => if (value == 0) == (opcode == 14) { "taken" } else { "not taken" }
+    else => "r{d} = {value}"
+  }
+}
+
+fn modeled_answer(model: ModeledRun) -> Text {
+  machine = model.machine
+  ending = match machine.stop {
+    none => "reached the limit"
+    some(:halted) => "halted"
+    some(:illegal_instruction) => "fault: illegal instruction"
+    some(:past_the_end) => "fault: ran past the end"
+    some(:bad_address(address)) => "fault: no memory word {address}"
+  }
+
+  completed = model.passages.count(passage => not passage.is_stale())
+  count = completed.with_noun("instruction", "instructions")
+  lines = ["{ending} at {machine.next_address.hex(2)}, after {count}"]
+    + List.filled_by(16, register => "r{register} = {machine.registers[register]}")
+    + List.filled_by(256, address => "[{address}] = {machine.memory[address]}")
+  lines.filter(line => not line.ends_with(" = 0")).join("\n")
+}
+
+fn modeled_comparison(model: ModeledRun) -> Text {
+  stale = model.passages.count(passage => passage.is_stale())
+  dropped = stale.with_noun("stale instruction", "stale instructions")
+  cycles = model.passages.flat_map(passage => passage.clocked_cycles).max() else 0
+  clocked_time = cycles * model.period
+  chains = model.passages.filter_map(passage => passage.chain)
+  text = """
+    self-timed  {model.end.with_commas()} ns, with {dropped} dropped
+    clocked     {clocked_time.with_commas()} ns, in {cycles} cycles of {model.period.with_commas()} ns
+    speedup     {(F64(clocked_time) / F64(model.end)).to_fixed(2)}
+
+    """
+  if chains.is_empty() { return text }
+  mean = (F64(chains.sum()) / F64(chains.size)).to_fixed(1)
+  "{text}additions   {chains.size}, with a mean longest carry chain of {mean} bits out of 32\n"
+}
+
+// Returns one stage's lines of the event log, with their times.
+fn modeled_events(
+  words: [u16],
+  timing: Delays,
+  model: ModeledRun,
+  stage: Stage,
+) -> List<(Int, Text)> {
+  var events = List<(Int, Text)>()
+  for passage in model.passages {
+    started = passage.starts.get(Int(stage)) else continue
+    work = "{passage.color} {passage.address.hex(2)} {assembly_at(words, passage.address)}"
+    events.push((started, if stage == :fetch { "starts {work}" } else { "accepts {work}" }))
+    events.push((passage.finishes[Int(stage)], modeled_finish(passage, stage, work, model.period)))
+    if passage.starts.get(Int(stage) + 1) is some(accepted) {
+      events.push((accepted + timing.handshake, "is acknowledged, and has room"))
+    }
+  }
+
+  events
+}
+
+fn modeled_finish(passage: Passage, stage: Stage, work: Str, period: Int) -> Text {
+  if stage == :write {
+    return "completes {work}, which the clocked machine does at {passage.clocked_cycles[3] * period}"
+  }
+
+  if stage != :execute { return "offers {work}" }
+  if passage.is_stale() { return "drops {work}" }
+  if passage.chain is some(chain) { return "offers {work}, after a carry chain of {chain}" }
+  if passage.destination is none {
+    "offers {work}"
+  } else {
+    "offers {work}, and turns {other_color(passage)}"
+  }
+}
+
+fn other_color(passage: Passage) -> Str {
+  if passage.color == "red" { "blue" } else { "red" }
+}
+
+fn modeled_redirections(timing: Delays, passages: [Passage], end: Int) -> List<Text> {
+  passages.filter_map(passage => {
+    destination = try passage.destination
+    arrives = passage.finishes[2] + timing.branch
+
+    // In a tie, the news comes before write's last finish, but execute's finish comes after it.
+    if arrives > end or passage.finishes[2] >= end { return none }
+    "{arrives} fetch turns {other_color(passage)}, and goes to {destination.hex(2)}"
+  })
+}
+
+fn expect_modeled_log(words: [u16], timing: Delays, limit: Limit, log: Str) {
+  model = modeled_run(words, timing, limit)
+  lines = log.lines()[1..].map(unpadded)
+  expect lines.map(line => line.cut(' ').0.to_int() else panic("a line has a time")).is_sorted()
+
+  // Execute may take a branch while the last instruction within the limit is being written.
+  executed = modeled_run(words, timing, limit + 1).passages
+  expect lines.filter(line => line.contains("goes to"))
+    == modeled_redirections(timing, executed, model.end)
+
+  for stage in Stage.all {
+    actual =
+      lines.filter(line => line.words().get(1) == stage.name and not line.contains("goes to"))
+    expected = modeled_events(words, timing, model, stage)
+      .filter(event => event.0 < model.end or stage == :write)
+      .map(event => "{event.0} {stage.name} {event.1}")
+
+    // The stages before write run on past the last instruction, where the model stops.
+    expect actual.first_items(expected.size) == expected
+    expect stage != :write or actual.size == expected.size
+  }
+}
+
+fn expect_modeled_report(words: [u16], timing: Delays, limit: Limit) {
+  model = modeled_run(words, timing, limit)
+  summary = "{modeled_answer(model)}\n\n{modeled_comparison(model)}"
+  expect printed(words, timing, :summary, limit) == summary
+
+  with_table = printed(words, timing, :table, limit)
+  (rows, after_rows) = with_table.cut_text("\n\n")
+  expect rows.lines()[2..].map(unpadded) == modeled_rows(words, model)
+  expect after_rows == summary
+
+  with_log = printed(words, timing, :events, limit)
+  (log, after_log) = with_log.cut_text("\n\n")
+  expect_modeled_log(words, timing, limit, log)
+  expect after_log == summary
+}
+
+type ShortLimit = Int where 1 <= it <= 40
+
+test "every view prints what the model says" (
+  sketch: ProgramSketch,
+  delay_sketch: DelaySketch,
+  limit: ShortLimit,
+) {
+  expect_modeled_report(words_of(sketch), delays_of(delay_sketch), limit)
+}
+
+test "each way to stop is printed as the model says" {
+  timing = each(uneven_delays())
+  for words in stopping_programs() { expect_modeled_report(words, timing, 10) }
+}
+
+test "a limit that falls anywhere in a loop is printed as the model says" {
+  timing = each(uneven_delays())
+  for limit in 1..=9 {
+    expect_modeled_report([0x3101, 0xD110, 0xE000, 0xC210], timing, limit)
+  }
+}
+
+test "times that are too wide for their columns stay apart" {
+  most = 1_000_000
+  timing = Delays {
+    fetch: 1,
+    decode: 1,
+    execute: 1,
+    write: 1,
+    carry: 0,
+    memory: 0,
+    handshake: most,
+  }
+
+  expect_modeled_report(List.filled(256, u16(0x3101)), timing, 300)
 }

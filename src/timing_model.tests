@@ -13,6 +13,7 @@ pub data Passage {
   starts: List<Int>,
   finishes: List<Int>,
   chain: Int? = none,
+  destination: u8? = none,  // Only a taken branch has one.
   clocked_cycles: List<Int> = [],
 }
 
@@ -69,6 +70,7 @@ pub fn modeled_run(words: [u16], timing: Delays, limit: Int) -> ModeledRun {
       starts: [fetch_start, decode_start, execute_start, write_start],
       finishes: [fetched, decoded, executed, write_free],
       chain: facts.chain,
+      destination: if facts.is_taken { machine.next_address } else { none },
       clocked_cycles: clock.add(facts),
     })
 
