@@ -1,5 +1,7 @@
 // Runs the pipeline in time. A stage starts as soon as it's allowed to, and every other move waits
 // in the event queue for its delay.
+part timing_rules
+
 import ./adder { rippled_chain }
 import ./delays { Delays }
 import ./event_queue { EventQueue, Source, Time }
@@ -74,6 +76,7 @@ pub fn Emulator.due(self, stage: Stage) -> Time? { @queue.due(source_of(stage)) 
 
 fn Emulator.step(edit self) -> Move {
   proved require @stages.machine.stop is none
+  claim is_one_move(old self, result, self)
   claim (old @stages).allows(result)
   claim @now() >= (old self).now()
   claim @delays == old @delays
@@ -135,15 +138,5 @@ inline fn end_wait(edit stages: Pipeline, stage: Stage) -> Move {
   } else {
     stages.make(:acknowledge(stage))
     :acknowledge(stage)
-  }
-}
-
-spec fn actual_chain(given: Instruction, registers: Registers) -> Int {
-  match given {
-    :add_constant(target, constant) => rippled_chain(registers[target], u32.wrap(constant), false)
-    :compute(:add, _, left, right) => rippled_chain(registers[left], registers[right], false)
-    :compute(:sub | :less, _, left, right) =>
-      rippled_chain(registers[left], ~registers[right], true)
-    else => 0
   }
 }

@@ -138,6 +138,15 @@ pub inline fn Pipeline.make(edit self, move: Move) {
   }
 }
 
+// Returns what the pipeline would be after the move. Only claims call this.
+pub fn Pipeline.after(self, move: Move) -> Pipeline {
+  proved require @allows(move)
+
+  var next = self
+  next.make(move)
+  next
+}
+
 inline fn Pipeline.start(edit self, stage: Stage) {
   proved require @allows(:start(stage))
 
