@@ -41,16 +41,63 @@ pub fn run<E>(
   // The answer doesn't depend on the delays.
   claim if succeeds { result.stages.machine == state_after(code, limit) }
 
-  var running = Emulator { delays: timing, stages: Pipeline.new(code), queue: EventQueue.new() }
+  // The observer sees the whole run: one move at a time from the start, and on to the result.
+  claim before tell(running, move, _) {
+    if tell called {
+      last tell(previous, _, _) returned _ and is_one_move(previous, move, running)
+    } else {
+      is_one_move(Emulator.new(code, timing), move, running)
+    }
+  }
+
+  claim if succeeds { last tell(ended, _, _) returned _ and ended == result }
+
+  // The delays are the ones that were given.
+  claim before tell(running, _, _) { running.delays == timing }
+
+  // From when execute accepts an instruction to when it finishes, however many moves come between.
+  claim before tell(running, move, _) {
+    if move == :finish(:execute) {
+      last tell(accepted, Move.start(:execute), _) returned _
+        and running.now() == accepted.now() + time_in_execute(accepted.stages, timing)
+    }
+  }
+
+  var running = Emulator.new(code, timing)
   while running.stages.machine.stop is none and running.stages.completed < limit {
     invariant running.stages.code == code and running.stages.completed <= limit
+    invariant running.delays == timing
+    invariant if tell called {
+      last tell(previous, _, _) returned _ and previous == running
+    } else {
+      running == Emulator.new(code, timing)
+    }
+
+    invariant if running.stages.latch(:execute).phase == :working {
+      last tell(accepted, Move.start(:execute), _) returned _
+        and running.due(:execute) is some(due)
+        and due == accepted.now() + time_in_execute(accepted.stages, timing)
+    }
 
     move = running.step()
-    observe(running, move)
+    tell(running, move, observe)
   }
 
   proof stays_stopped(code, running.stages.completed, limit)
   running
+}
+
+// A claim can't name the calls of a parameter, so `observe` is only ever called through this.
+fn tell<E>(running: Emulator, move: Move, observe: fn(Emulator, Move) fails E) {
+  observe(running, move)
+}
+
+fn Emulator.new(code: Program, timing: Delays) -> Emulator {
+  claim result.now() == 0 and result.stages.completed == 0
+  claim every source: Source { result.queue.due(source) is none }
+  claim every stage: Stage { result.stages.latch(stage).phase == :empty }
+
+  Emulator { delays: timing, stages: Pipeline.new(code), queue: EventQueue.new() }
 }
 
 proof fn stays_stopped(code: Program, count: Int, later: Int) {

@@ -66,7 +66,20 @@ fn read_hex(take input: io.Reader) -> List<u8> {
   parser.finish()
 }
 
+spec fn Options.asks_for(self, timing: Delays, limit: Limit) -> Bool {
+  limit == @limit
+    and (timing.fetch, timing.decode) == (@fetch, @decode)
+    and (timing.execute, timing.write) == (@execute, @write)
+    and (timing.carry, timing.memory) == (@carry, @memory)
+    and (timing.handshake, timing.branch) == (@handshake, @branch)
+}
+
 fn main() -> u8 {
+  // The machine is given the delays and the limit that the command line asks for.
+  claim before emulator.run(_, timing, limit, _) {
+    any cli.read<Options>(_, _, _, _, _) returned asked { asked.asks_for(timing, limit) }
+  }
+
   options = cli.read<Options>("unclocked") catch e { return cli.report(e) }
   code = read_program(options) catch e { return io.report(Exit.bad_input.code, "unclocked: {e}") }
 

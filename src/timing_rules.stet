@@ -57,12 +57,17 @@ spec fn working_time(running: Emulator, stage: Stage) -> Int {
   match stage {
     :fetch => timing.fetch
     :decode => timing.decode
-    :execute if work.color != running.stages.live_color => timing.execute
-    :execute => timing.execute
-      + timing.carry * actual_chain(work.instruction, running.stages.machine.registers)
+    :execute => time_in_execute(running.stages, timing)
     :write if work.effect() is :load(_, _) | :store(_, _) => timing.write + timing.memory
     :write => timing.write
   }
+}
+
+// An addition's time follows its longest carry chain. A stale instruction adds nothing.
+spec fn time_in_execute(stages: Pipeline, timing: Delays) -> Int {
+  work = stages.latch(:execute).work
+  if work.color != stages.live_color { return timing.execute }
+  timing.execute + timing.carry * actual_chain(work.instruction, stages.machine.registers)
 }
 
 spec fn actual_chain(given: Instruction, registers: Registers) -> Int {
