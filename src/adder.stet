@@ -59,6 +59,8 @@ inline fn Carries.advanced(self, distance: Int, passes: u32) -> Carries {
 
 // What a carry chain is, one full adder at a time. Only claims and tests call this.
 pub fn rippled_chain(a: u32, b: u32, carry_in: Bool) -> Int {
+  claim 0 <= result <= word_bits
+
   var has_carry = carry_in, length = 0, longest = 0
   for position in 0..word_bits {
     ones = ((a >> position) & 1) + ((b >> position) & 1)

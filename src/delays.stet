@@ -2,7 +2,7 @@
 import ./pipeline { Stage, Work }
 
 // With the limit on a run's length, this keeps every time within 64 bits.
-const max_delay = 1_000_000
+pub const max_delay = 1_000_000
 
 pub type Delay = Int where 0 <= it <= max_delay
 

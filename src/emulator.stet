@@ -1,9 +1,9 @@
 // Runs the pipeline in time. A stage starts as soon as it's allowed to, and every other move waits
 // in the event queue for its delay.
-part timing_rules
+part progress, timing_rules
 
 import ./adder { rippled_chain }
-import ./delays { Delays }
+import ./delays { Delays, max_delay }
 import ./event_queue { EventQueue, Source, Time }
 import ./instruction { Instruction }
 import ./pipeline { Move, Pipeline, Stage }
@@ -55,6 +55,11 @@ pub fn run<E>(
   // The delays are the ones that were given.
   claim before tell(running, _, _) { running.delays == timing }
 
+  // Time doesn't run on without instructions being completed.
+  claim before tell(running, _, _) {
+    running.now() <= (running.stages.completed + 1) * longest_gap
+  }
+
   // From when execute accepts an instruction to when it finishes, however many moves come between.
   claim before tell(running, move, _) {
     if move == :finish(:execute) {
@@ -79,12 +84,27 @@ pub fn run<E>(
         and due == accepted.now() + time_in_execute(accepted.stages, timing)
     }
 
+    invariant is_on_schedule(running)
+    decreases (limit * longest_gap - running.now(), moves_left_now(running))
+
+    spec before = running
     move = running.step()
+    proof stays_on_schedule(before, move, running)
     tell(running, move, observe)
   }
 
   proof stays_stopped(code, running.stages.completed, limit)
   running
+}
+
+// Every run gets to its end, so stale instructions aren't dropped forever and no time overflows.
+// These claims can't go on `run`, whose observer may wait or fail. Only tests call this.
+pub fn run_unobserved(code: Program, timing: Delays, limit: Limit) -> Emulator {
+  claim terminates
+  claim never panics
+  claim result.stages.machine == state_after(code, limit)
+
+  run(code, timing, limit, (_, _) => {})
 }
 
 // A claim can't name the calls of a parameter, so `observe` is only ever called through this.

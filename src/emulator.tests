@@ -31,14 +31,14 @@ test "each further bit of carry costs one carry delay" {
 }
 
 test "a run that never halts ends at its limit" {
-  ended = run(program_of([0x3101, 0xE000]), Delays {}, 7, (_, _) => {})
+  ended = run_unobserved(program_of([0x3101, 0xE000]), Delays {}, 7)
   expect ended.stages.completed == 7 and ended.stages.machine.registers[1] == 4
   expect ended.stages.machine.stop is none
 }
 
 test "any delays give the reference's answer" (sketch: ProgramSketch, delay_sketch: DelaySketch) {
   words = words_of(sketch)
-  ended = run(program_of(words), delays_of(delay_sketch), 60, (_, _) => {})
+  ended = run_unobserved(program_of(words), delays_of(delay_sketch), 60)
   expect ended.stages.machine == reference_answer(words, 60)
 }
 

@@ -65,6 +65,8 @@ spec fn working_time(running: Emulator, stage: Stage) -> Int {
 
 // An addition's time follows its longest carry chain. A stale instruction adds nothing.
 spec fn time_in_execute(stages: Pipeline, timing: Delays) -> Int {
+  claim 1 <= result <= 33 * max_delay
+
   work = stages.latch(:execute).work
   if work.color != stages.live_color { return timing.execute }
   timing.execute + timing.carry * actual_chain(work.instruction, stages.machine.registers)
