@@ -41,6 +41,9 @@ pub fn run<E>(
   // The answer doesn't depend on the delays.
   claim if succeeds { result.stages.machine == state_after(code, limit) }
 
+  // A program that doesn't stop is run for exactly `limit` instructions.
+  claim if succeeds and result.stages.machine.stop is none { result.stages.completed == limit }
+
   // The observer sees the whole run: one move at a time from the start, and on to the result.
   claim before tell(running, move, _) {
     if tell called {

@@ -21,6 +21,16 @@ pub LoadError is Shown {
 // Reads instructions of two bytes each, with the high byte first.
 pub fn Program.load(bytes: [u8]) -> Program {
   claim succeeds == (0 < bytes.size <= max_bytes and bytes.size % 2 == 0)
+  claim if succeeds {
+    every address: Address {
+      result.at(address)
+        == if bytes.be16(2 * Int(address)) is some(word) {
+          instruction.decode(word)
+        } else {
+          Instruction.missing
+        }
+    }
+  }
 
   if bytes.is_empty() { fail LoadError.empty }
   if bytes.size > max_bytes { fail LoadError.too_long }
