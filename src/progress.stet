@@ -91,6 +91,8 @@ proof fn stays_on_schedule(before: Emulator, move: Move, after: Emulator) {
 
   waits_stay_bounded(before, move, after)
   deadline_is_kept(before, move, after)
+
+  // Once an instruction is completed, the next one gets a new deadline, at most one gap away.
   deadline_is_near(after)
   if after.now() == before.now() { instants_end(before, move, after) }
 }
