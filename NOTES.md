@@ -11,6 +11,7 @@ SPEC.md leaves the machine to be invented. These are the readings that its owner
 3. An addition's time follows its longest actual carry chain.
 4. An instruction fetched from an abandoned path never writes anything, and never stops the machine.
 5. The machine never jams, its fixed event queue never loses an event, and time never runs backward.
+6. Every run ends, when the program stops or at its limit.
 
 ## Other rules
 - The address after ff is 00, so a program of all 256 instructions can't run past its end.

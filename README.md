@@ -74,16 +74,24 @@ Here d, a and b are registers. Any other word is a fault, and so is running past
 
 ## What's proved, and what's tested
 Proved, for every program and all delays:
-- When a run ends, the registers, the memory and the reason for stopping are what running the instructions one at a time would give. So delays can't change the answer.
+- Every run of the emulator gets to its end: the program stops, or exactly `--limit` instructions are completed. The machine never jams, stale instructions aren't dropped forever, and its times fit in 64 bits.
+- At the end, the registers, the memory and the reason for stopping are what running the instructions one at a time would give. So delays can't change the answer.
 - A stage keeps its work unchanged until the next stage has it, unless execute drops it for its color, or write completes it.
 - Only the instruction that the program runs next ever writes anything or stops the machine. One from an abandoned path never does.
 - From when execute accepts an addition to when it finishes is exactly the execute delay, plus the carry delay for each bit of the longest chain, as a bit-by-bit ripple would count it.
-- The event queue never overwrites an event, time never runs backward, and a machine that hasn't stopped always has a move to make.
+- Each stage's other work, each acknowledgment and each branch's news also takes exactly its delay, and no time passes while a stage is allowed to start.
+- The delays and the limit are the ones that were read from the command line, and each instruction is loaded at its own address.
+- The code that prints the report is told of every move, one at a time and in order, and nothing else changes the machine.
+- The event queue never overwrites an event, and time never runs backward.
 - No stage's own work takes longer than the clocked machine's cycle.
+- However long a hex file is, the parser keeps at most 512 bytes of program.
+
+The proofs stop at the emulator. That a run ends is proved with nothing being printed, so a reader that stalls can still hold it up. "One at a time" uses the emulator's own meaning for each instruction, and "allowed to start" uses the pipeline's own rule, so those two are only tested.
 
 Only tested:
 - What each instruction means. All 65,536 words are compared with a separate interpreter, and so are generated programs.
-- The other timings, against a model that has no events, and the clocked times, against the emulator running in lockstep.
-- That a run gets to its end, reading programs and options, and all that's printed.
+- That a stage waits no longer than it has to, the order of events that are due together, and the clocked machine's times. They're compared with a separate model that has no events, on generated programs that halt, fault, run past the end or wrap around.
+- All that's printed. The table's rows, the summary and the event log are compared with that model, for generated programs, delays and limits. That leaves out the layout, which is checked on examples, and the log's lines for instructions that are still under way at the end.
+- Reading hex, which is compared with a plain parser, reading options, and the exit codes.
 
-That times fit in 64 bits is checked as the program runs. The limits of 1,000,000 ns for a delay and 10,000,000,000 instructions for a run are there to keep them so.
+That the clocked times and the summary's totals fit in 64 bits is checked as the program runs. The limits of 1,000,000 ns for a delay and 10,000,000,000 instructions for a run are there to keep all times within 64 bits.

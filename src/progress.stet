@@ -2,8 +2,8 @@
 // moves fit in one instant. None of this runs.
 part of emulator
 
-// No instruction is completed later than this after the one before it. That allows one delay for a
-// branch's news, five to clear out stale work and fetch and decode, 33 to execute and two to write.
+// The time that's allowed for each instruction: one delay for a branch's news, five to clear out
+// stale work and to fetch and decode, 33 to execute and two to write.
 const longest_gap = 41 * max_delay
 
 // The run has kept up so far, and will complete its next instruction in time.
