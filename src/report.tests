@@ -37,6 +37,16 @@ test "the table's columns line up with the longest delays" {
   expect rows[1..].all(row => row.find_last('|') == rows[1].find_last('|'))
 }
 
+test "the table's columns line up when handshakes are slow" {
+  rows = printed_lines([0x3101, 0xE000], Delays { handshake: 1_000_000 }, :table)
+  expect rows[1..].all(row => row.find_last('|') == rows[1].find_last('|'))
+}
+
+test "the event log's columns line up when carries are slow" {
+  lines = printed_lines([0x5100, 0xE000], Delays { carry: 1_000_000 }, :events)
+  expect lines[lines.size - 1].find_bytes("write") == lines[0].find_bytes("stage")
+}
+
 test "the rows that aren't dropped are the program's own path" (
   sketch: ProgramSketch,
   delay_sketch: DelaySketch,
