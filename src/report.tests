@@ -2,7 +2,8 @@ import ./instruction { Instruction }
 import ./pipeline { Stage }
 import ./reference { reference_step }
 import ./samples {
-  DelaySketch, ProgramSketch, delays_of, program_of, stopping_programs, uneven_delays, words_of,
+  DelayScales, DelaySketch, ProgramSketch, delays_at, delays_of, program_of, stopping_programs,
+  uneven_delays, words_of,
 }
 import ./timing_model { ModeledRun, Passage, modeled_run }
 
@@ -45,6 +46,52 @@ test "the table's columns line up when handshakes are slow" {
 test "the event log's columns line up when carries are slow" {
   lines = printed_lines([0x5100, 0xE000], Delays { carry: 1_000_000 }, :events)
   expect lines[lines.size - 1].find_bytes("write") == lines[0].find_bytes("stage")
+}
+
+type Enough {}
+
+// Cuts the run short, since a slow branch can have a million stale instructions after it.
+fn first_lines(words: [u16], timing: Delays, view: View, count: Limit) -> List<Text> {
+  var lines = List<Text>()
+  _ = run(program_of(words), timing, count, view, text => {
+    for line in text.utf8_lossy().lines() {
+      if line.is_empty() or lines.size == count { fail Enough {} }
+      lines.push(line)
+    }
+  }) catch _ {}
+
+  lines
+}
+
+fn bar_positions(row: Str) -> List<Int> {
+  List.filled_by(row.size, at => at).filter(at => row[at] == '|')
+}
+
+test "the table's first 200 lines line up, whatever the delays" (
+  sketch: ProgramSketch,
+  scales: DelayScales,
+) {
+  for words in [words_of(sketch), [0x5100, 0xE000]] {
+    rows = first_lines(words, delays_at(scales), :table, 200)
+    expect rows.size > 2
+    bars = bar_positions(rows[1])
+    expect bar_positions(rows[0]) == bars[..2]
+    for row in rows[2..] { expect bar_positions(row) == bars }
+  }
+}
+
+test "the event log's first 1,000 lines line up, whatever the delays" (
+  sketch: ProgramSketch,
+  scales: DelayScales,
+) {
+  for words in [words_of(sketch), [0x5100, 0xE000]] {
+    lines = first_lines(words, delays_at(scales), :events, 1000)
+    expect lines.size > 1
+    for line in lines {
+      stage = line.words().get(1) else panic("a line names its stage")
+      expect line.find_bytes(stage) == lines[0].find_bytes("stage")
+    }
+  }
 }
 
 test "the rows that aren't dropped are the program's own path" (

@@ -88,6 +88,24 @@ pub fn delays_of(sketch: DelaySketch) -> Delays {
   }
 }
 
+// Generated delays of every size, up to the longest that's allowed.
+pub type Exponent = Int where 0 <= it <= 6
+pub data DelayScales { exponents: [Exponent; 8], is_just_under: Bool }
+
+pub fn delays_at(scales: DelayScales) -> Delays {
+  lengths = scales.exponents.map(exponent => Int(10).pow(exponent) - Int(scales.is_just_under))
+  Delays {
+    fetch: max(lengths[0], 1),
+    decode: max(lengths[1], 1),
+    execute: max(lengths[2], 1),
+    write: max(lengths[3], 1),
+    carry: lengths[4],
+    memory: lengths[5],
+    handshake: lengths[6],
+    branch: lengths[7],
+  }
+}
+
 // The usual delays, the shortest, and then each one in turn far longer than the rest.
 pub fn uneven_delays() -> List<Delays> {
   [Delays {}] + List.filled_by(9, long => {
