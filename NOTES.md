@@ -23,4 +23,5 @@ SPEC.md leaves the machine to be invented. These are the readings that its owner
 - A stage's own delay is at least 1 ns, and the other delays may be 0.
 - Hex may have any amount of comments and whitespace, and is read in constant memory. It's refused at its first mistake or its 513th byte, whichever comes first.
 - The summary lists only the registers and memory words that aren't zero. Instruction addresses are printed in hex, as are illegal words, and all other numbers in decimal.
+- Whatever the delays, the columns line up for at least the table's first 200 lines and the event log's first 1,000. Later, a time that's too wide pushes the rest of its line along.
 - The report goes to standard output even after a fault. A closed pipe ends the run with 141.

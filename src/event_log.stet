@@ -2,11 +2,19 @@
 import ./emulator { Emulator }
 import ./pipeline { Move, Stage }
 
-pub const heading = "      ns  stage    event\n"
+const min_time_width = 8
+
+pub type EventLog { time_width: Size }
+
+pub fn EventLog.new(time_digits: Size) -> EventLog {
+  EventLog { time_width: max(time_digits, min_time_width) }
+}
+
+pub fn EventLog.heading(self) -> Text { "ns".pad_start(@time_width) + "  stage    event\n" }
 
 // `clocked_time` is when the clocked machine finishes the instruction that write last started.
-pub fn add(edit out: Text, running: Emulator, move: Move, clocked_time: Int) {
-  out.add("{running.now()}".pad_start(8))
+pub fn EventLog.add(self, edit out: Text, running: Emulator, move: Move, clocked_time: Int) {
+  out.add("{running.now()}".pad_start(@time_width))
   match move {
     :start(stage) =>
       add_action(edit out, running, stage, if stage == :fetch { "starts" } else { "accepts" })

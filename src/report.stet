@@ -3,7 +3,7 @@ import ./adder
 import ./clocked { Clocked }
 import ./delays { Delays }
 import ./emulator { Emulator, Limit }
-import ./event_log
+import ./event_log { EventLog }
 import ./pipeline { Move }
 import ./program { Program }
 import ./state { State, Stop }
@@ -16,6 +16,7 @@ type Report {
   view: View,
   period: Size,
   rows: Timetable,
+  log: EventLog,
   clock: Clocked = Clocked.new(),
   dropped: Int = 0,
   additions: Int = 0,
@@ -31,10 +32,15 @@ pub fn run<E>(
   print: fn([u8]) fails E,
 ) -> Stop? {
   period = clocked.period(timing)
-  var report = Report { view, period, rows: Timetable.new(period) }, line = ""
+
+  // Lines are printed as the program runs, so their columns are sized beforehand, for a thousand
+  // of the slowest work and its handshake.
+  time_digits = "{1000 * (period + timing.handshake)}".size
+  rows = Timetable.new(period, time_digits)
+  var report = Report { view, period, rows, log: EventLog.new(time_digits) }, line = ""
   match view {
     :table => print(report.rows.heading())
-    :events => print(event_log.heading)
+    :events => print(report.log.heading())
     :summary => {}
   }
 
@@ -54,7 +60,7 @@ pub fn run<E>(
 }
 
 fn Report.observe(edit self, running: Emulator, move: Move, edit out: Text) {
-  if @view == :events { event_log.add(edit out, running, move, @clocked_time()) }
+  if @view == :events { @log.add(edit out, running, move, @clocked_time()) }
   if @view == :table and move is :start(stage) { @rows.note_start(running, stage) }
   if move == :start(:write) {
     work = running.stages.latch(:write).work

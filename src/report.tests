@@ -202,13 +202,14 @@ fn modeled_comparison(model: ModeledRun) -> Text {
   chains = model.passages.filter_map(passage => passage.chain)
   text = """
     self-timed  {model.end.with_commas()} ns, with {dropped} dropped
-    clocked     {clocked_time.with_commas()} ns, in {cycles} cycles of {model.period.with_commas()} ns
+    clocked     {clocked_time.with_commas()} ns, in {cycles.with_commas()} cycles of {model.period.with_commas()} ns
     speedup     {(F64(clocked_time) / F64(model.end)).to_fixed(2)}
 
     """
   if chains.is_empty() { return text }
   mean = (F64(chains.sum()) / F64(chains.size)).to_fixed(1)
-  "{text}additions   {chains.size}, with a mean longest carry chain of {mean} bits out of 32\n"
+  additions = chains.size.with_commas()
+  "{text}additions   {additions}, with a mean longest carry chain of {mean} bits out of 32\n"
 }
 
 // Returns one stage's lines of the event log, with their times.
@@ -324,16 +325,9 @@ test "a limit that falls anywhere in a loop is printed as the model says" {
 }
 
 test "times that are too wide for their columns stay apart" {
-  most = 1_000_000
-  timing = Delays {
-    fetch: 1,
-    decode: 1,
-    execute: 1,
-    write: 1,
-    carry: 0,
-    memory: 0,
-    handshake: most,
-  }
+  // Only the second run is long enough to outgrow its columns.
+  (handshake, limit) = each((1_000_000, 300), (999_990, 1100))
+  timing = Delays { fetch: 1, decode: 1, execute: 1, write: 1, carry: 0, memory: 0, handshake }
 
-  expect_modeled_report(List.filled(256, u16(0x3101)), timing, 300)
+  expect_modeled_report(List.filled(256, u16(0x3101)), timing, limit)
 }

@@ -14,9 +14,8 @@ pub type Timetable {
   times: [[Int; 4]; 4] = [[0; 4]; 4],
 }
 
-// Rows are printed as the program runs, so the columns are sized for a few thousand cycles.
-pub fn Timetable.new(period: Size) -> Timetable {
-  Timetable { period, time_width: max("{period}".size + 4, " execute".size) }
+pub fn Timetable.new(period: Size, time_digits: Size) -> Timetable {
+  Timetable { period, time_width: max(time_digits, "execute".size) + 1 }
 }
 
 pub fn Timetable.heading(self) -> Text {
