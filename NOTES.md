@@ -15,7 +15,7 @@ SPEC.md leaves the machine to be invented. These are the readings that its owner
 
 ## Other rules
 - The address after ff is 00, so a program of all 256 instructions can't run past its end.
-- A halt or a fault goes through write like any instruction, and counts as one. The run's time ends there, and what's still in fetch and decode gets no row and isn't counted as dropped.
+- A halt or a fault goes through write like any instruction, and counts as one. Execute accepts nothing after it. The run's time ends when it's completed, and what's still in fetch and decode gets no row and isn't counted as dropped.
 - At `--limit`, the run ends as the last instruction is completed. The next one may have been through execute, which the event log shows, but it gets no row and isn't counted. Stale ones count if they were dropped by then.
 - An illegal word waits for no register, even if it looks like a load or a store. No fault pays the memory delay.
 - A stale instruction takes execute's base delay, and doesn't wait for registers.

@@ -91,7 +91,7 @@ The proofs stop at the emulator. That a run ends is proved with nothing being pr
 Only tested:
 - What each instruction means. All 65,536 words are compared with a separate interpreter, and so are generated programs.
 - That a stage waits no longer than it has to, the order of events that are due together, and the clocked machine's times. They're compared with a separate model that has no events, on generated programs that halt, fault, run past the end or wrap around.
-- All that's printed. The table's rows, the summary and the event log are compared with that model, for generated programs, delays and limits. That leaves out the layout, which is checked on examples, and the log's lines for instructions that are still under way at the end.
+- All that's printed. The table's rows, the summary and the event log are compared with that model, for generated programs, delays and limits. The layout is checked on examples, and that the columns line up, on generated delays of every size.
 - Reading hex, which is compared with a plain parser, reading options, and the exit codes.
 
 That the clocked times and the summary's totals fit in 64 bits is checked as the program runs. The limits of 1,000,000 ns for a delay and 10,000,000,000 instructions for a run are there to keep all times within 64 bits.

@@ -220,7 +220,7 @@ fn modeled_events(
   stage: Stage,
 ) -> List<(Int, Text)> {
   var events = List<(Int, Text)>()
-  for passage in model.passages {
+  for passage in model.passages + model.stranded {
     started = passage.starts.get(Int(stage)) else continue
     work = "{passage.color} {passage.address.hex(2)} {assembly_at(words, passage.address)}"
     events.push((started, if stage == :fetch { "starts {work}" } else { "accepts {work}" }))
@@ -263,26 +263,42 @@ fn modeled_redirections(timing: Delays, passages: [Passage], end: Int) -> List<T
   })
 }
 
+fn time_of(line: Str) -> Int { line.cut(' ').0.to_int() else panic("a line has a time") }
+
+// A start follows whatever allowed it, and so does news that takes no time. The rest have waited.
+fn expect_ties_in_order(lines: [Text], timing: Delays) {
+  order = ["fetch turns", "write", "execute", "decode", "fetch"]
+  var waits = List<(Int, Int)>()
+  for line in lines {
+    if line.contains(" starts ") or line.contains(" accepts ") { continue }
+    if timing.branch == 0 and line.contains("goes to") { continue }
+    rank = order.find_where(source => line.contains(source)) else panic("a line names its stage")
+    waits.push((time_of(line), rank))
+  }
+
+  expect waits.is_sorted()
+}
+
 fn expect_modeled_log(words: [u16], timing: Delays, limit: Limit, log: Str) {
   model = modeled_run(words, timing, limit)
   lines = log.lines()[1..].map(unpadded)
-  expect lines.map(line => line.cut(' ').0.to_int() else panic("a line has a time")).is_sorted()
+  expect lines.map(line => time_of(line)).is_sorted()
+  expect_ties_in_order(lines, timing)
 
-  // Execute may take a branch while the last instruction within the limit is being written.
-  executed = modeled_run(words, timing, limit + 1).passages
+  // While the last instruction within the limit is written, each other stage may have one more.
+  ahead = modeled_run(words, timing, limit + 3)
   expect lines.filter(line => line.contains("goes to"))
-    == modeled_redirections(timing, executed, model.end)
+    == modeled_redirections(timing, ahead.passages, model.end)
 
   for stage in Stage.all {
-    actual =
-      lines.filter(line => line.words().get(1) == stage.name and not line.contains("goes to"))
-    expected = modeled_events(words, timing, model, stage)
-      .filter(event => event.0 < model.end or stage == :write)
-      .map(event => "{event.0} {stage.name} {event.1}")
+    expected = if stage == :write {
+      modeled_events(words, timing, model, stage)
+    } else {
+      modeled_events(words, timing, ahead, stage).filter(event => event.0 < model.end)
+    }
 
-    // The stages before write run on past the last instruction, where the model stops.
-    expect actual.first_items(expected.size) == expected
-    expect stage != :write or actual.size == expected.size
+    expect lines.filter(line => line.words().get(1) == stage.name and not line.contains("goes to"))
+      == expected.map(event => "{event.0} {stage.name} {event.1}")
   }
 }
 

@@ -21,7 +21,13 @@ pub fn Passage.is_stale(self) -> Bool { @finishes.size == 3 }
 
 // The passages end with the last instruction that's completed, at `end`, and then the stale ones
 // that execute dropped before that.
-pub data ModeledRun { passages: List<Passage>, machine: State, end: Int, period: Int }
+pub data ModeledRun {
+  passages: List<Passage>,
+  stranded: List<Passage>,  // What follows a halt or a fault, and gets no further than decode.
+  machine: State,
+  end: Int,
+  period: Int,
+}
 
 pub fn modeled_run(words: [u16], timing: Delays, limit: Int) -> ModeledRun {
   var passages = List<Passage>(), machine = State {}, completed = 0, taken = 0
@@ -83,7 +89,27 @@ pub fn modeled_run(words: [u16], timing: Delays, limit: Int) -> ModeledRun {
     }
   }
 
-  ModeledRun { passages, machine, end: write_free, period: period_of(timing) }
+  // Execute accepts nothing after a stop, so one instruction stays in decode and one in fetch.
+  var stranded = List<Passage>()
+  if machine.stop is not none {
+    decode_start = max(fetch_free + timing.fetch, decode_free)
+    last_fetch_start = decode_start + timing.handshake
+    stranded.push(Passage {
+      address: machine.next_address +% 1,
+      color: color_after(taken),
+      starts: [fetch_free, decode_start],
+      finishes: [fetch_free + timing.fetch, decode_start + timing.decode],
+    })
+
+    stranded.push(Passage {
+      address: machine.next_address +% 2,
+      color: color_after(taken),
+      starts: [last_fetch_start],
+      finishes: [last_fetch_start + timing.fetch],
+    })
+  }
+
+  ModeledRun { passages, stranded, machine, end: write_free, period: period_of(timing) }
 }
 
 fn color_after(taken_branches: Int) -> Text {
