@@ -78,6 +78,7 @@ Proved, for every program and all delays:
 - At the end, the registers, the memory and the reason for stopping are what running the instructions one at a time would give. So delays can't change the answer.
 - A stage keeps its work unchanged until the next stage has it, unless execute drops it for its color, or write completes it.
 - Only the instruction that the program runs next ever writes anything or stops the machine. One from an abandoned path never does.
+- Execute changes color exactly when it finishes a taken branch, and fetch exactly when the news gets there. Until then, fetch goes straight on.
 - From when execute accepts an addition to when it finishes is exactly the execute delay, plus the carry delay for each bit of the longest chain, as a bit-by-bit ripple would count it.
 - Each stage's other work, each acknowledgment and each branch's news also takes exactly its delay, and no time passes while a stage is allowed to start.
 - The delays and the limit are the ones that were read from the command line, and each instruction is loaded at its own address.

@@ -124,6 +124,22 @@ pub inline fn Pipeline.make(edit self, move: Move) {
     @machine == old @machine
   }
 
+  // Execute changes color exactly when it finishes a taken branch.
+  claim (@live_color != old @live_color)
+    == (move == :finish(:execute) and (old @execute).work.effect() is :jump(_))
+
+  // Until the news gets there, fetch goes straight on in its old color.
+  claim (@fetch_color != old @fetch_color) == (move == :redirect)
+  claim some(@fetch_address) == match move {
+    :redirect => old @redirection
+    :start(:fetch) => some((old @fetch_address) +% 1)
+    else => some(old @fetch_address)
+  }
+
+  claim if move == :start(:fetch) {
+    @is_fetched_from(@fetch.work, old @fetch_address) and @fetch.work.color == @fetch_color
+  }
+
   match move {
     :start(stage) => @start(stage)
     :finish(stage) => @finish(stage)
