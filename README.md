@@ -84,7 +84,7 @@ Proved, for every program and all delays:
 - The delays and the limit are the ones that were read from the command line, and each instruction is loaded at its own address.
 - The code that prints the report is told of every move, one at a time and in order, and nothing else changes the machine.
 - The event queue never overwrites an event, and time never runs backward.
-- No stage's own work takes longer than the clocked machine's cycle.
+- The clocked machine's cycle is just long enough, with these delays, for the slowest work of any stage and for execute with a branch.
 - However long a hex file is, the parser keeps at most 512 bytes of program.
 
 The proofs stop at the emulator. That a run ends is proved with nothing being printed, so a reader that stalls can still hold it up. "One at a time" uses the emulator's own meaning for each instruction, and "allowed to start" uses the pipeline's own rule, so those two are only tested.

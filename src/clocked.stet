@@ -4,12 +4,26 @@ import ./adder
 import ./delays { Delays }
 import ./instruction { register_count }
 import ./pipeline { Stage, Work }
+import ./state { Outcome }
 
 // A clock can't know the data, so each cycle has to be long enough for the worst case.
 pub fn period(timing: Delays) -> Size {
   claim every stage: Stage {
     every work: Work { timing.time_for(stage, work) <= result }
   }
+
+  claim timing.execute + timing.branch <= result
+
+  // A cycle that was longer than anything needs would flatter the self-timed machine.
+  claim result == timing.execute + timing.branch or any stage: Stage {
+    any work: Work { timing.time_for(stage, work) == result }
+  }
+
+  spec slowest = Work { outcome: Outcome { effect: :load(0, 0), carry_chain: adder.word_bits } }
+  prove timing.time_for(:fetch, slowest) == timing.fetch
+  prove timing.time_for(:decode, slowest) == timing.decode
+  prove timing.time_for(:execute, slowest) == timing.execute + timing.carry * adder.word_bits
+  prove timing.time_for(:write, slowest) == timing.write + timing.memory
 
   slowest_execute = timing.execute + max(timing.carry * adder.word_bits, timing.branch)
   max(max(timing.fetch, timing.decode), max(slowest_execute, timing.write + timing.memory))

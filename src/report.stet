@@ -31,6 +31,10 @@ pub fn run<E>(
   view: View,
   print: fn([u8]) fails E,
 ) -> Stop? {
+  // The clocked machine's times are worked out with the cycle that these delays need.
+  claim before Timetable.new(cycle, _) { cycle == clocked.period(timing) }
+  claim before Report.clocked_time(asked) { asked.period == clocked.period(timing) }
+
   period = clocked.period(timing)
 
   // Lines are printed as the program runs, so their columns are sized beforehand, for a thousand
