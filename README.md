@@ -75,24 +75,24 @@ Here d, a and b are registers. Any other word is a fault, and so is running past
 ## What's proved, and what's tested
 Proved, for every program and all delays:
 - Every run of the emulator gets to its end: the program stops, or exactly `--limit` instructions are completed. The machine never jams, stale instructions aren't dropped forever, and its times fit in 64 bits.
-- At the end, the registers, the memory and the reason for stopping are what running the instructions one at a time would give. So delays can't change the answer.
+- At the end, the registers, the memory and the reason for stopping are what running the instructions one at a time would give. So delays can't change the answer, and that's the one that the summary is given.
 - A stage keeps its work unchanged until the next stage has it, unless execute drops it for its color, or write completes it.
 - Only the instruction that the program runs next ever writes anything or stops the machine. One from an abandoned path never does.
 - Execute changes color exactly when it finishes a taken branch, and fetch exactly when the news gets there. Until then, fetch goes straight on.
 - From when execute accepts an addition to when it finishes is exactly the execute delay, plus the carry delay for each bit of the longest chain, as a bit-by-bit ripple would count it.
 - Each stage's other work, each acknowledgment and each branch's news also takes exactly its delay, and no time passes while a stage is allowed to start.
-- The delays and the limit are the ones that were read from the command line, and each instruction is loaded at its own address.
-- The code that prints the report is told of every move, one at a time and in order, and nothing else changes the machine.
+- The delays and the limit are the ones that were read from the command line. Each instruction is loaded at its own address, and what's loaded is what runs.
+- The machine makes one move at a time, and nothing else changes it.
 - The event queue never overwrites an event, and time never runs backward.
 - The clocked machine's cycle is just long enough, with these delays, for the slowest work of any stage and for execute with a branch.
 - However long a hex file is, the parser keeps at most 512 bytes of program.
 
-The proofs stop at the emulator. That a run ends is proved with nothing being printed, so a reader that stalls can still hold it up. "One at a time" uses the emulator's own meaning for each instruction, and "allowed to start" uses the pipeline's own rule, so those two are only tested.
+The proofs stop short of the text that's read and printed. That a run ends is proved with nothing being printed, so a reader that stalls can still hold it up. "One at a time" uses the emulator's own meaning for each instruction, and "allowed to start" uses the pipeline's own rule, so those two are only tested.
 
 Only tested:
 - What each instruction means. All 65,536 words are compared with a separate interpreter, and so are generated programs.
-- That a stage waits no longer than it has to, the order of events that are due together, and the clocked machine's times. They're compared with a separate model that has no events, on generated programs that halt, fault, run past the end or wrap around.
-- All that's printed. The table's rows, the summary and the event log are compared with that model, for generated programs, delays and limits. The layout is checked on examples, and that the columns line up, on generated delays of every size.
+- That a stage waits no longer than it has to, the order of events that are due together, and the clocked machine's count of cycles. They're compared with a separate model that has no events, on generated programs that halt, fault, run past the end or wrap around.
+- That the report is told of every move, and all that's printed. The table's rows, the summary and the event log are compared with that model, for generated programs, delays and limits. The layout is checked on examples, and that the columns line up, on generated delays of every size.
 - Reading hex, which is compared with a plain parser, reading options, and the exit codes.
 
 That the clocked times and the summary's totals fit in 64 bits is checked as the program runs. The limits of 1,000,000 ns for a delay and 10,000,000,000 instructions for a run are there to keep all times within 64 bits.

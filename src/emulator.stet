@@ -110,7 +110,8 @@ pub fn run_unobserved(code: Program, timing: Delays, limit: Limit) -> Emulator {
   run(code, timing, limit, (_, _) => {})
 }
 
-// A claim can't name the calls of a parameter, so `observe` is only ever called through this.
+// A claim can't name the calls of a parameter, so `observe` is only ever called through this. That
+// this passes every move on is only tested.
 fn tell<E>(running: Emulator, move: Move, observe: fn(Emulator, Move) fails E) {
   observe(running, move)
 }

@@ -80,6 +80,11 @@ fn main() -> u8 {
     any cli.read<Options>(_, _, _, _, _) returned asked { asked.asks_for(timing, limit) }
   }
 
+  // It runs the program that was loaded.
+  claim before emulator.run(given, _, _, _) {
+    any Program.load(_) returned loaded { loaded == given }
+  }
+
   options = cli.read<Options>("unclocked") catch e { return cli.report(e) }
   code = read_program(options) catch e { return io.report(Exit.bad_input.code, "unclocked: {e}") }
 

@@ -6,7 +6,7 @@ import ./emulator { Emulator, Limit }
 import ./event_log { EventLog }
 import ./pipeline { Move }
 import ./program { Program }
-import ./state { State, Stop }
+import ./state { State, Stop, state_after }
 import ./timetable { Timetable }
 
 // What's printed before the summary.
@@ -31,6 +31,10 @@ pub fn run<E>(
   view: View,
   print: fn([u8]) fails E,
 ) -> Stop? {
+  // The delays change neither the answer that's reported nor the reason for stopping.
+  claim before answer(machine, _) { machine == state_after(code, limit) }
+  claim if succeeds { result == state_after(code, limit).stop }
+
   // The clocked machine's times are worked out with the cycle that these delays need.
   claim before Timetable.new(cycle, _) { cycle == clocked.period(timing) }
   claim before Report.clocked_time(asked) { asked.period == clocked.period(timing) }
