@@ -4,6 +4,10 @@
 SPEC.md leaves the machine to be invented. These are the readings that its owner might want changed.
 - **What is the clocked equivalent?** Here it's the same pipeline on a clock just slow enough for the slowest thing that any stage can ever do, whether or not the program does it. It pays nothing for handshakes.
 - **How long is a carry chain?** Here it's the number of bit positions that one carry comes out of, from the position that makes it to the last that passes it on. A run of positions that could pass a carry on, but get none, costs nothing.
+- **Should a lone carriage return end a hex comment?** Here only a line feed does, so LF and CR LF files both work. Where lines end in CR alone, the instructions after a comment are silently taken as part of it. It could end the comment, or be refused.
+- **Should hex allow a byte-order mark?** Here it's refused as a mistake on line 1, though an editor doesn't show it. It could be skipped.
+- **Should anything but `--limit` bound a run?** It's 10,000,000,000 by default, so an endless loop with `--show summary` is silent for about an hour. It doesn't count stale instructions, of which one slow branch can have a million. The default could be lower, or there could be a limit on the emulated time.
+- **Should hex have a largest size?** Here it has none, so an endless stream of comments is read forever.
 
 ## Rules that must always hold
 1. Changing the delays never changes the answer. It's what running the instructions one at a time would give.
