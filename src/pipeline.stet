@@ -124,22 +124,6 @@ pub inline fn Pipeline.make(edit self, move: Move) {
     @machine == old @machine
   }
 
-  // Execute changes color exactly when it finishes a taken branch.
-  claim (@live_color != old @live_color)
-    == (move == :finish(:execute) and (old @execute).work.effect() is :jump(_))
-
-  // Until the news gets there, fetch goes straight on in its old color.
-  claim (@fetch_color != old @fetch_color) == (move == :redirect)
-  claim some(@fetch_address) == match move {
-    :redirect => old @redirection
-    :start(:fetch) => some((old @fetch_address) +% 1)
-    else => some(old @fetch_address)
-  }
-
-  claim if move == :start(:fetch) {
-    @is_fetched_from(@fetch.work, old @fetch_address) and @fetch.work.color == @fetch_color
-  }
-
   match move {
     :start(stage) => @start(stage)
     :finish(stage) => @finish(stage)
@@ -229,6 +213,28 @@ spec fn keeps_or_passes_on(before: Pipeline, move: Move, after: Pipeline, stage:
     :execute => after.write == Latch { phase: :working, work }
       or (move == :finish(:execute) and work.color != before.live_color)
     :write => after.completed == before.completed + 1
+  }
+}
+
+// These claims aren't on `make`, where they would slow the emulator's proofs down.
+pub proof fn colors_follow_branches(before: Pipeline, move: Move, after: Pipeline) {
+  require before.allows(move) and after == before.after(move)
+
+  // Execute changes color exactly when it finishes a taken branch.
+  claim (after.live_color != before.live_color)
+    == (move == :finish(:execute) and before.execute.work.effect() is :jump(_))
+
+  // Until the news gets there, fetch goes straight on in its old color.
+  claim (after.fetch_color != before.fetch_color) == (move == :redirect)
+  claim match move {
+    :redirect => some(after.fetch_address) == before.redirection
+    :start(:fetch) => after.fetch_address == before.fetch_address +% 1
+    else => after.fetch_address == before.fetch_address
+  }
+
+  claim if move == :start(:fetch) {
+    after.is_fetched_from(after.fetch.work, before.fetch_address)
+      and after.fetch.work.color == after.fetch_color
   }
 }
 
