@@ -18,6 +18,12 @@ fn refusal(message: Str) -> CommandResult {
   CommandResult { exit_code: 2, stderr: "unclocked: {message}\n" }
 }
 
+fn summarize_hex(text: Str) -> CommandResult { run_command("- --hex --show summary", input: text) }
+
+fn not_hex(line_number: Int) -> CommandResult {
+  refusal("line {line_number}: expected pairs of hex digits, or a # comment")
+}
+
 // Adds up the numbers from ten down to one, and stores the sum.
 const sum_to_ten: List<u8> = [
   0x11, 0x0A, 0x42, 0x21, 0x31, 0xFF, 0xF1, 0x01, 0xD2, 0x00, 0x00, 0x00,
@@ -108,6 +114,29 @@ test "hex is read from standard input, and a mistake in it is refused" with scen
     expect run_command("--hex -", input: "1101\nhalt\n")
       == refusal("line 2: expected pairs of hex digits, or a # comment")
     expect run_command("--hex -", input: "# nothing\n") == refusal("the program is empty")
+  })
+}
+
+test "a carriage return ends a comment" with scenarios {
+  stdout = """
+    halted at 02, after 3 instructions
+    r1 = 2
+
+    self-timed  54 ns, with 0 stale instructions dropped
+    clocked     266 ns, in 7 cycles of 38 ns
+    speedup     4.93
+    additions   1, with a mean longest carry chain of 1.0 bits out of 32
+
+    """
+  with_tool(() => {
+    expect summarize_hex("1101 # set\r3101 # add\n0000") == CommandResult { stdout }
+  })
+}
+
+test "a mistake is reported on the line that an editor shows it on" with scenarios {
+  with_tool(() => {
+    expect summarize_hex("1101\r3101\rzz\r") == not_hex(3)
+    expect summarize_hex("1101 # one\r\n3101 # two\r\r\n3101\n\rzz\r") == not_hex(6)
   })
 }
 
