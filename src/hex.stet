@@ -25,6 +25,13 @@ pub fn Parser.new() -> Parser { Parser {} }
 
 // Whitespace may come between bytes, and # begins a comment. A piece may end anywhere.
 pub fn Parser.add(edit self, piece: [u8]) {
+  // No comment outlasts its line: after a line end, it takes a new # to be in one.
+  claim if succeeds and @is_in_comment {
+    every at in 0..piece.size {
+      if piece[at] is '\n' | '\r' { piece[at..].has('#') }
+    }
+  }
+
   for character in piece {
     if not @is_in_comment { @add_code(character) }
     if character == '\n' {

@@ -21,7 +21,8 @@ test "the first byte that a program has no room for is refused" {
 // Reads the whole text at once, by lines and then by words.
 fn parse_plainly(text: [u8]) -> List<u8> {
   var bytes = List<u8>()
-  for index, line in text.split('\n').list() {
+  with_line_feeds = text.replace("\r\n", "\n").replace("\r", "\n")
+  for index, line in with_line_feeds.split('\n').list() {
     for word in line.cut('#').0.words() {
       bytes.append(codec.from_hex(word) else fail NotHex { line_number: index + 1 })
     }
@@ -51,7 +52,8 @@ table Token | spelling: Str {
   word      | "A9c3"
   digit     | "7"
   space     | " "
-  newline   | "\n"
+  lf        | "\n"
+  cr        | "\r"
   comment   | "#"
   other     | "g"
 }
@@ -61,4 +63,44 @@ type PieceSize = Int where 1 <= it <= 9
 
 test "it doesn't matter where the pieces end" (tokens: Tokens, piece_size: PieceSize) {
   expect_plain_answer(tokens.map(token => token.spelling).join(""), piece_size)
+}
+
+test "every short text is read as the plain parser reads it" {
+  piece_size = each(1, 2, 3, 4096)
+  var texts: List<Text> = [""]
+  for _ in 0..4 {
+    texts = texts.flat_map(text => Token.all.map(token => text + token.spelling))
+    for text in texts { expect_plain_answer(text, piece_size) }
+  }
+}
+
+// What an editor shows on one line.
+type Line = blank | remark | code(u8) | code_and_remark(u8)
+type Lines = List<Line> where it.size <= 20
+
+table Line.spelling(self) -> Text {
+  :blank                 => ""
+  :remark                => "# 00 zz"
+  :code(byte)            => byte.hex(2)
+  :code_and_remark(byte) => "{byte.hex(2)} # 00 zz"
+}
+
+test "a program and its mistakes are the same however it's saved" (
+  lines: Lines,
+  piece_size: PieceSize,
+) {
+  bytes = lines.filter_map(line => if line is :code(byte) | :code_and_remark(byte) {
+    some(byte)
+  } else {
+    none
+  })
+
+  for line_end in ["\n", "\r\n", "\r"] {
+    saved = lines.map(line => line.spelling() + line_end).join("")
+    expect parse(saved, piece_size) == bytes
+    expect parse(saved.trim_suffix(line_end), piece_size) == bytes
+    for mistake in ["zz", "7", "7{line_end}7"] {
+      expect parse(saved + mistake, piece_size) fails NotHex(e) and e.line_number == lines.size + 1
+    }
+  }
 }
