@@ -14,6 +14,7 @@ pub type Parser {
   bytes: List<u8> = [],
   high_digit: Digit? = none,
   is_in_comment: Bool = false,
+  is_after_cr: Bool = false,
   line_number: Int = 1,
 }
   // However long the text is, no more than a program's worth is kept.
@@ -34,10 +35,14 @@ pub fn Parser.add(edit self, piece: [u8]) {
 
   for character in piece {
     if not @is_in_comment { @add_code(character) }
-    if character == '\n' {
+    if character is '\n' | '\r' {
       @is_in_comment = false
-      @line_number += 1
+
+      // CR LF is one line end, which was counted at its CR.
+      if not (@is_after_cr and character == '\n') { @line_number += 1 }
     }
+
+    @is_after_cr = character == '\r'
   }
 }
 
