@@ -140,6 +140,52 @@ test "a mistake is reported on the line that an editor shows it on" with scenari
   })
 }
 
+const mark = "\u{FEFF}"
+
+test "hex may begin with a byte-order mark" with scenarios {
+  stdout = """
+    halted at 01, after 2 instructions
+    r1 = 42
+
+    self-timed  42 ns, with 0 stale instructions dropped
+    clocked     190 ns, in 5 cycles of 38 ns
+    speedup     4.52
+
+    """
+  with_tool(() => {
+    expect run_bytes("{mark}112a 0000", "--hex --show summary") == CommandResult { stdout }
+    expect summarize_hex("{mark}# the answer\r\n112a\r\n0000\r\n") == CommandResult { stdout }
+    expect summarize_hex(mark) == refusal("the program is empty")
+  })
+}
+
+test "any other mark outside a comment is a mistake, and so is UTF-16" with scenarios {
+  with_tool(() => {
+    expect summarize_hex("{mark}112a # {mark} is fine here\n{mark}0000\n") == not_hex(2)
+    expect summarize_hex("{mark}{mark}0000") == not_hex(1)
+    expect summarize_hex(" {mark}0000") == not_hex(1)
+    expect run_bytes([0xEF, 0xBB], "--hex") == not_hex(1)
+    expect run_bytes([0xEF, 0xBB, '0', '0', '0', '0'], "--hex") == not_hex(1)
+    expect run_bytes([0xFF, 0xFE, '0', 0, '0', 0, '0', 0, '0', 0], "--hex") == not_hex(1)
+    expect run_bytes([0xFE, 0xFF, 0, '0', 0, '0', 0, '0', 0, '0'], "--hex") == not_hex(1)
+  })
+}
+
+test "a raw program keeps bytes that look like a byte-order mark" with scenarios {
+  stdout = """
+    fault: ran past the end at bb, after 2 instructions
+
+    self-timed  66 ns, with 2 stale instructions dropped
+    clocked     266 ns, in 7 cycles of 38 ns
+    speedup     4.03
+
+    """
+  with_tool(() => {
+    expect run_command("- --show summary", input: "{mark}0")
+      == CommandResult { exit_code: 1, stdout }
+  })
+}
+
 test "hex may have comments of any length, but no more instructions than raw bytes" with scenarios {
   with_tool(() => {
     expect ending("11 # {"x".repeat(100_000)}\n01 0000", "--hex")
