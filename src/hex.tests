@@ -1,5 +1,7 @@
 import codec
 
+const mark = "\u{FEFF}"
+
 fn parse(text: [u8], piece_size: Size = 4096) -> List<u8> {
   var parser = Parser.new()
   for piece in text.chunks(piece_size) { parser.add(piece) }
@@ -15,13 +17,15 @@ expect parse("1100 set r1 0") fails NotHex { line_number: 1 }
 
 test "the first byte that a program has no room for is refused" {
   expect parse("00 ".repeat(512) + "# 00").size == 512
+  expect parse(mark + "00 ".repeat(512)).size == 512
   expect parse("00 ".repeat(513) + "not hex") fails LoadError.too_long
 }
 
 // Reads the whole text at once, by lines and then by words.
 fn parse_plainly(text: [u8]) -> List<u8> {
   var bytes = List<u8>()
-  with_line_feeds = text.replace("\r\n", "\n").replace("\r", "\n")
+  unmarked = text.strip_prefix(mark) else text
+  with_line_feeds = unmarked.replace("\r\n", "\n").replace("\r", "\n")
   for index, line in with_line_feeds.split('\n').list() {
     for word in line.cut('#').0.words() {
       bytes.append(codec.from_hex(word) else fail NotHex { line_number: index + 1 })
@@ -44,6 +48,15 @@ test "every character is read as the plain parser reads it, wherever it stands" 
   (before, after) = each(("", ""), ("1", ""), ("", "1"), ("12", "34"), ("1", "2"), ("#", "zz"))
   for character in 0..256 {
     expect_plain_answer(concat([before, [u8(character)], after]), 1)
+  }
+}
+
+test "no other byte can stand in for one of the mark's" {
+  at = each(0..3)
+  for character in 0..256 {
+    var text = concat([mark, "12"])
+    text[at] = u8(character)
+    expect_plain_answer(text, 1)
   }
 }
 
@@ -74,6 +87,15 @@ test "every short text is read as the plain parser reads it" {
   }
 }
 
+test "marks and parts of them are read as the plain parser reads them, wherever they stand" {
+  piece_size = each(1, 2, 4096)
+  var texts: List<List<u8>> = [[]]
+  for _ in 0..6 {
+    texts = texts.flat_map(text => "{mark}0#\r".bytes.map(byte => concat([text, [byte]])))
+    for text in texts { expect_plain_answer(text, piece_size) }
+  }
+}
+
 // What an editor shows on one line.
 type Line = blank | remark | code(u8) | code_and_remark(u8)
 type Lines = List<Line> where it.size <= 20
@@ -95,12 +117,12 @@ test "a program and its mistakes are the same however it's saved" (
     none
   })
 
-  for line_end in ["\n", "\r\n", "\r"] {
-    saved = lines.map(line => line.spelling() + line_end).join("")
-    expect parse(saved, piece_size) == bytes
-    expect parse(saved.trim_suffix(line_end), piece_size) == bytes
-    for mistake in ["zz", "7", "7{line_end}7"] {
-      expect parse(saved + mistake, piece_size) fails NotHex(e) and e.line_number == lines.size + 1
-    }
+  start = each("", mark)
+  line_end = each("\n", "\r\n", "\r")
+  saved = start + lines.map(line => line.spelling() + line_end).join("")
+  expect parse(saved, piece_size) == bytes
+  expect parse(saved.trim_suffix(line_end), piece_size) == bytes
+  for mistake in ["zz", "7", "7{line_end}7"] {
+    expect parse(saved + mistake, piece_size) fails NotHex(e) and e.line_number == lines.size + 1
   }
 }
