@@ -4,7 +4,6 @@
 SPEC.md leaves the machine to be invented. These are the readings that its owner might want changed.
 - **What is the clocked equivalent?** Here it's the same pipeline on a clock just slow enough for the slowest thing that any stage can ever do, whether or not the program does it. It pays nothing for handshakes.
 - **How long is a carry chain?** Here it's the number of bit positions that one carry comes out of, from the position that makes it to the last that passes it on. A run of positions that could pass a carry on, but get none, costs nothing.
-- **Should hex allow a byte-order mark?** Here it's refused as a mistake on line 1, though an editor doesn't show it. It could be skipped.
 - **Should anything but `--limit` bound a run?** It's 10,000,000,000 by default, so an endless loop with `--show summary` is silent for about an hour. It doesn't count stale instructions, of which one slow branch can have a million. The default could be lower, or there could be a limit on the emulated time.
 - **Should hex have a largest size?** Here it has none, so an endless stream of comments is read forever.
 
@@ -15,7 +14,7 @@ SPEC.md leaves the machine to be invented. These are the readings that its owner
 4. An instruction fetched from an abandoned path never writes anything, and never stops the machine.
 5. The machine never jams, its fixed event queue never loses an event, and time never runs backward.
 6. Every run ends, when the program stops or at its limit.
-7. A hex program runs the same, and a mistake in it gets the same line number, whichever kind of line end it was saved with, and however a pipe splits it up.
+7. A hex program runs the same, and a mistake in it gets the same line number, whichever kind of line end it was saved with, with or without a leading byte-order mark, and however a pipe splits it up.
 
 ## Other rules
 - The address after ff is 00, so a program of all 256 instructions can't run past its end.
@@ -27,6 +26,7 @@ SPEC.md leaves the machine to be invented. These are the readings that its owner
 - A stage's own delay is at least 1 ns, and the other delays may be 0.
 - Hex may have any amount of comments and whitespace, and is read in constant memory. It's refused at its first mistake or its 513th byte, whichever comes first.
 - A line of hex ends at LF, at CR LF, or at a CR that no LF follows. Each ends a comment, and counts as one line in messages. They may be mixed, so LF CR is two line ends, and so is CR CR LF.
+- With `--hex`, one whole byte-order mark (EF BB BF) is skipped at the very start. Part of one, a second one, or one anywhere else outside a comment is a mistake on its line. A mark alone is an empty program, and UTF-16 is refused. A raw program loses no bytes, whatever it begins with.
 - The summary lists only the registers and memory words that aren't zero. Instruction addresses are printed in hex, as are illegal words, and all other numbers in decimal.
 - Whatever the delays, the columns line up for at least the table's first 200 lines and the event log's first 1,000. Later, a time that's too wide pushes the rest of its line along.
 - The report goes to standard output even after a fault. A closed pipe ends the run with 141.

@@ -1,6 +1,8 @@
 // Reads a program's bytes from hex, so that it can be written and commented in a text editor.
 import ./program { LoadError, max_bytes }
 
+const byte_order_mark: [u8; 3] = [0xEF, 0xBB, 0xBF]
+
 pub type NotHex { line_number: Int }
 
 pub NotHex is Shown {
@@ -13,6 +15,7 @@ pub NotHex is Shown {
 pub type Parser {
   bytes: List<u8> = [],
   high_digit: Digit? = none,
+  mark_position: MarkPosition? = 0,  // This is none once the text is past where a mark could be.
   is_in_comment: Bool = false,
   is_after_cr: Bool = false,
   line_number: Int = 1,
@@ -21,10 +24,12 @@ pub type Parser {
   claim @bytes.size <= max_bytes
 
 type Digit = u8 where it < 16
+type MarkPosition = Int where 0 <= it < byte_order_mark.size
 
 pub fn Parser.new() -> Parser { Parser {} }
 
-// Whitespace may come between bytes, and # begins a comment. A piece may end anywhere.
+// The text may begin with a byte-order mark. Whitespace may come between bytes, and # begins a
+// comment. A piece may end anywhere.
 pub fn Parser.add(edit self, piece: [u8]) {
   // No comment outlasts its line: after a line end, it takes a new # to be in one.
   claim if succeeds and @is_in_comment {
@@ -47,8 +52,18 @@ pub fn Parser.add(edit self, piece: [u8]) {
 }
 
 fn Parser.add_code(edit self, character: u8) {
+  if @mark_position is some(at) {
+    if character == byte_order_mark[at] {
+      @mark_position = MarkPosition.of(at + 1)
+      return
+    }
+
+    @check_nothing_partial()
+    @mark_position = none
+  }
+
   if character.is_space() or character == '#' {
-    @check_between_bytes()
+    @check_nothing_partial()
     @is_in_comment = character == '#'
     return
   }
@@ -63,10 +78,11 @@ fn Parser.add_code(edit self, character: u8) {
 }
 
 pub fn Parser.finish(self) -> List<u8> {
-  @check_between_bytes()
+  @check_nothing_partial()
   @bytes
 }
 
-fn Parser.check_between_bytes(self) {
-  if @high_digit is not none { fail NotHex { line_number: @line_number } }
+fn Parser.check_nothing_partial(self) {
+  is_in_mark = @mark_position is some(at) and at > 0
+  if is_in_mark or @high_digit is not none { fail NotHex { line_number: @line_number } }
 }

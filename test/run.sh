@@ -52,6 +52,13 @@ grep -qF 'more than 256 instructions' err
 { yes '# a remark' | head -n 1000000; echo 0000; } | exits_with 0 "$PROGRAM" --hex -
 has_line 'halted at 00, after 1 instruction'
 
+# A pipe may split a byte-order mark, and a CR LF.
+for piece in '\357' '\273' '\277112a # set\r' '\n0000\r' 'zz'; do
+  printf "$piece"
+  sleep 0.1
+done | exits_with 2 "$PROGRAM" --hex -
+grep -qF 'line 3: expected pairs of hex digits' err
+
 # An endless run streams its rows, and ends when its reader goes away.
 [ "$("$PROGRAM" countdown | head -n 100000 | wc -l)" -eq 100000 ]
 
