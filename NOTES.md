@@ -1,11 +1,7 @@
 # Notes
 
 ## Open questions
-SPEC.md leaves the machine to be invented. These are the readings that its owner might want changed.
-- **What is the clocked equivalent?** Here it's the same pipeline on a clock just slow enough for the slowest thing that any stage can ever do, whether or not the program does it. It pays nothing for handshakes.
-- **How long is a carry chain?** Here it's the number of bit positions that one carry comes out of, from the position that makes it to the last that passes it on. A run of positions that could pass a carry on, but get none, costs nothing.
-- **Should anything but `--limit` bound a run?** It's 10,000,000,000 by default, so an endless loop with `--show summary` is silent for about an hour. It doesn't count stale instructions, of which one slow branch can have a million. The default could be lower, or there could be a limit on the emulated time.
-- **Should hex have a largest size?** Here it has none, so an endless stream of comments is read forever.
+None.
 
 ## Rules that must always hold
 1. Changing the delays never changes the answer. It's what running the instructions one at a time would give.
@@ -15,16 +11,21 @@ SPEC.md leaves the machine to be invented. These are the readings that its owner
 5. The machine never jams, its fixed event queue never loses an event, and time never runs backward.
 6. Every run ends, when the program stops or at its limit.
 7. A hex program runs the same, and a mistake in it gets the same line number, whichever kind of line end it was saved with, with or without a leading byte-order mark, and however a pipe splits it up.
+8. With no `--limit`, no run completes more than 1,000,000 instructions, in any view.
 
 ## Other rules
+- The clocked equivalent's period fits the slowest thing that any stage can ever do, whether or not the program does it. It pays nothing for handshakes.
+- A carry chain is the bit positions that one carry really comes out of. A run of positions that could pass a carry on, but get none, costs nothing.
 - The address after ff is 00, so a program of all 256 instructions can't run past its end.
 - A halt or a fault goes through write like any instruction, and counts as one. Execute accepts nothing after it. The run's time ends when it's completed, and what's still in fetch and decode gets no row and isn't counted as dropped.
-- At `--limit`, the run ends as the last instruction is completed. The next one may have been through execute, which the event log shows, but it gets no row and isn't counted. Stale ones count if they were dropped by then.
+- The limit counts completed instructions and not stale ones, so that delays can't change the answer. There's no limit on emulated time.
+- A halt or a fault that's the last instruction within the limit ends the run as a halt or a fault.
+- At the limit, the run ends as the last instruction is completed. The next one may have been through execute, which the event log shows, but it gets no row and isn't counted. Stale ones count if they were dropped by then.
 - An illegal word waits for no register, even if it looks like a load or a store. No fault pays the memory delay.
 - A stale instruction takes execute's base delay, and doesn't wait for registers.
 - Events that are due together happen in this order: a branch's news, then write, execute, decode and fetch. So a fetch that starts just as the news arrives uses the new address. One that's under way finishes, with the old color.
 - A stage's own delay is at least 1 ns, and the other delays may be 0.
-- Hex may have any amount of comments and whitespace, and is read in constant memory. It's refused at its first mistake or its 513th byte, whichever comes first.
+- Hex has no largest size, so it may have any amount of comments and whitespace, and is read in constant memory. It's refused at its first mistake or its 513th byte, whichever comes first.
 - A line of hex ends at LF, at CR LF, or at a CR that no LF follows. Each ends a comment, and counts as one line in messages. They may be mixed, so LF CR is two line ends, and so is CR CR LF.
 - With `--hex`, one whole byte-order mark (EF BB BF) is skipped at the very start. Part of one, a second one, or one anywhere else outside a comment is a mistake on its line. A mark alone is an empty program, and UTF-16 is refused. A raw program loses no bytes, whatever it begins with.
 - The summary lists only the registers and memory words that aren't zero. Instruction addresses are printed in hex, as are illegal words, and all other numbers in decimal.
