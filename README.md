@@ -36,7 +36,7 @@ Some things to try:
     tmp/unclocked --hex examples/fibonacci.hex --show summary --carry 0 --handshake 20   # the clock wins
     printf '\021\052\000\000' | tmp/unclocked -                          # raw bytes: set r1 42, halt
 
-The program is raw bytes, or with `--hex`, hex digits and `#` comments. Lines of hex may end in LF, CR LF or CR, and the file may begin with a UTF-8 byte-order mark. `--limit N` ends the run after N instructions. The exit code is 0 for a halt, 1 for a fault, 2 for a bad program file or option, 3 at the limit and 4 if output was lost.
+The program is raw bytes, or with `--hex`, hex digits and `#` comments. Lines of hex may end in LF, CR LF or CR, and the file may begin with a UTF-8 byte-order mark. `--limit N` ends the run after N instructions, not counting stale ones. It's 1,000,000 by default, and may be from 1 to 10,000,000,000. The exit code is 0 for a halt, 1 for a fault, 2 for a bad program file or option, 3 at the limit and 4 if output was lost.
 
 ## The machine
 There are 16 registers and 256 words of data memory, each of 32 bits and zero at first. Arithmetic is unsigned, and wraps. The program has a read-only memory of its own, for 256 instructions. Each is two bytes, with the high byte first, and the first to run is at 00.

@@ -4,19 +4,22 @@
 import cli
 import io
 import ./delays { Delay, Delays, StageDelay }
-import ./emulator { Limit, max_instructions }
+import ./emulator { Limit }
 import ./hex
 import ./program { Program }
 import ./report
 
 const standard = Delays {}
 
+// This is low enough that a loop that was left endless by mistake soon ends.
+const default_limit = 1_000_000
+
 // Runs a program on a processor without a clock, and on one with a clock. Delays are in ns.
 data Options {
   file: cli.FileOrDash,                    // the program's bytes, or - for standard input
   hex: Bool,                               // PROGRAM is written in hex, with # comments
   show: report.View = :table,              // what to print
-  limit: Limit = max_instructions,         // stop after this many instructions
+  limit: Limit = default_limit,            // stop after this many instructions
   fetch: StageDelay = standard.fetch,      // time to fetch an instruction
   decode: StageDelay = standard.decode,    // time to decode one
   execute: StageDelay = standard.execute,  // time to execute one, before any carries

@@ -78,6 +78,18 @@ test "a run that doesn't halt says why, in its output and its exit code" with sc
   })
 }
 
+test "the limit is a million by default, and may be from 1 to ten billion" with scenarios {
+  with_tool(() => {
+    expect run_command("--help").stdout
+      .contains("stop after this many instructions (1 to 10000000000) (1000000 by default)\n")
+    expect run_bytes([0, 0], "--limit 10000000000").exit_code == 0
+    for limit in [0, 10_000_000_001] {
+      expect run_command("- --limit {limit}")
+        == refusal("--limit must be 1 to 10000000000 (see --help)")
+    }
+  })
+}
+
 test "bad programs and delays are refused" with scenarios {
   with_tool(() => {
     expect run_command("-", input: "") == refusal("the program is empty")
@@ -207,7 +219,7 @@ test "the table has each stage's times on both machines" with scenarios {
 test "a reader that goes away ends a program that would never halt" with scenarios {
   with_tool(() => {
     write_file("program", [0xE0, 0x00])
-    process = start_command("program")
+    process = start_command("program --limit 10000000000")
     process.close_output()
     expect process.wait_for_exit(1m) == 141
   })

@@ -1,27 +1,10 @@
 #!/bin/sh
 # Runs the built program, $PROGRAM, on its largest program and delays, and with real pipes.
 set -eu
-
-# Runs a command, saves what it prints in the files out and err, and checks its exit code.
-exits_with() {
-  wanted=$1
-  shift
-  code=0
-  "$@" > out 2> err || code=$?
-  [ "$code" = "$wanted" ] || { echo "$*: exited with $code, not $wanted: $(cat err)"; exit 1; }
-}
-
-has_line() {
-  grep -qxF -- "$1" out || { echo "no line '$1' in: $(cat out)"; exit 1; }
-}
+. "$(dirname "$0")/helpers.sh"
 
 # All 256 addresses hold `addi r1 -1`, which is the bytes 31 ff, so the program goes round forever.
 for _ in $(seq 256); do printf '\061\377'; done > countdown
-
-longest=
-for delay in fetch decode execute write carry memory handshake branch; do
-  longest="$longest --$delay 1000000"
-done
 
 # Ten million instructions give the same answer with the usual delays and with the longest.
 for delays in "" "$longest"; do
@@ -60,10 +43,10 @@ done | exits_with 2 "$PROGRAM" --hex -
 grep -qF 'line 3: expected pairs of hex digits' err
 
 # An endless run streams its rows, and ends when its reader goes away.
-[ "$("$PROGRAM" countdown | head -n 100000 | wc -l)" -eq 100000 ]
+[ "$("$PROGRAM" countdown --limit 10000000000 | head -n 100000 | wc -l)" -eq 100000 ]
 
 if [ -w /dev/full ]; then
   code=0
-  "$PROGRAM" countdown > /dev/full 2> err || code=$?
+  "$PROGRAM" countdown --limit 10000000000 > /dev/full 2> err || code=$?
   [ "$code" = 4 ] || { echo "lost output gave exit code $code"; exit 1; }
 fi
