@@ -74,7 +74,7 @@ Here d, a and b are registers. Any other word is a fault, and so is running past
 
 ## What's proved, and what's tested
 Proved, for every program and all delays:
-- Every run of the emulator gets to its end: the program stops, or exactly `--limit` instructions are completed. The machine never jams, stale instructions aren't dropped forever, and its times fit in 64 bits.
+- Every run of the emulator gets to its end: the program stops, or exactly `--limit` instructions are completed. No run completes more than that. The machine never jams, stale instructions aren't dropped forever, and its times fit in 64 bits.
 - At the end, the registers, the memory and the reason for stopping are what running the instructions one at a time would give. So delays can't change the answer, and that's the one that the summary is given.
 - A stage keeps its work unchanged until the next stage has it, unless execute drops it for its color, or write completes it.
 - Only the instruction that the program runs next ever writes anything or stops the machine. One from an abandoned path never does.

@@ -44,6 +44,9 @@ pub fn run<E>(
   // A program that doesn't stop is run for exactly `limit` instructions.
   claim if succeeds and result.stages.machine.stop is none { result.stages.completed == limit }
 
+  // No run ever completes more than that, even one that stops or whose observer fails.
+  claim before tell(running, _, _) { running.stages.completed <= limit }
+
   // The observer sees the whole run: one move at a time from the start, and on to the result.
   claim before tell(running, move, _) {
     if tell called {
