@@ -86,6 +86,7 @@ Proved, for every program and all delays:
 - The event queue never overwrites an event, and time never runs backward.
 - The clocked machine's cycle is just long enough, with these delays, for the slowest work of any stage and for execute with a branch.
 - However long a hex file is, the parser keeps at most 512 bytes of program.
+- When the parser has read a piece of hex with a CR or an LF in it, it's left in a comment only if a `#` came after them.
 
 The proofs stop short of the text that's read and printed. That a run ends is proved with nothing being printed, so a reader that stalls can still hold it up. "One at a time" uses the emulator's own meaning for each instruction, and "allowed to start" uses the pipeline's own rule, so those two are only tested.
 
@@ -93,6 +94,7 @@ Only tested:
 - What each instruction means. All 65,536 words are compared with a separate interpreter, and so are generated programs.
 - That a stage waits no longer than it has to, the order of events that are due together, and the clocked machine's count of cycles. They're compared with a separate model that has no events, on generated programs that halt, fault, run past the end or wrap around.
 - That the report is told of every move, and all that's printed. The table's rows, the summary and the event log are compared with that model, for generated programs, delays and limits. The layout is checked on examples, and that the columns line up, on generated delays of every size.
-- Reading hex, which is compared with a plain parser, reading options, and the exit codes.
+- The bytes that are read from hex, and the line that a mistake is reported on. They're compared with a plain parser, for mixed line ends, for whole, partial and misplaced byte-order marks, and for text that comes in pieces.
+- Reading options, that the limit is 1,000,000 by default in every view, and the exit codes.
 
 That the clocked times and the summary's totals fit in 64 bits is checked as the program runs. The limits of 1,000,000 ns for a delay and 10,000,000,000 instructions for a run are there to keep all times within 64 bits.
