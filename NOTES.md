@@ -4,14 +4,17 @@
 None.
 
 ## Rules that must always hold
-1. Changing the delays never changes the answer. It's what running the instructions one at a time would give.
+1. Changing the delays never changes the answer. From any starting values, it's what running the instructions one at a time would give.
 2. A stage never overwrites work that the next stage hasn't accepted.
 3. An addition's time follows its longest actual carry chain.
 4. An instruction fetched from an abandoned path never writes anything, and never stops the machine.
 5. The machine never jams, its fixed event queue never loses an event, and time never runs backward.
 6. Every run ends, when the program stops or at its limit.
-7. A hex program runs the same, and a mistake in it gets the same line number, whichever kind of line end it was saved with, with or without a leading byte-order mark, and however a pipe splits it up.
+7. A hex or assembly program runs the same, and a mistake in it gets the same line number, whichever kind of line end it was saved with, with or without a leading byte-order mark, and however a pipe splits it up.
 8. With no `--limit`, no run completes more than 1,000,000 instructions, in any view.
+9. An assembly program runs exactly as its bytes would from the same starting values, in every view.
+10. What the table prints for any of the 65,536 words assembles back to that word.
+11. Hex and assembly may be any size, and are read in constant memory.
 
 ## Other rules
 - The clocked equivalent's period fits the slowest thing that any stage can ever do, whether or not the program does it. It pays nothing for handshakes.
@@ -28,6 +31,13 @@ None.
 - Hex has no largest size, so it may have any amount of comments and whitespace, and is read in constant memory. It's refused at its first mistake or its 513th byte, whichever comes first.
 - A line of hex ends at LF, at CR LF, or at a CR that no LF follows. Each ends a comment, and counts as one line in messages. They may be mixed, so LF CR is two line ends, and so is CR CR LF.
 - With `--hex`, one whole byte-order mark (EF BB BF) is skipped at the very start. Part of one, a second one, or one anywhere else outside a comment is a mistake on its line. A mark alone is an empty program, and UTF-16 is refused. A raw program loses no bytes, whatever it begins with.
+- In assembly and `--init`, a register is spelled just as the table prints it, so `r01` and `[ r1 ]` are mistakes. A number may have leading zeros, and is still decimal. `-0` is 0, but `+1`, `-0x1` and `0X1` aren't numbers. Only values wrap, so `addi r1 0xff` is out of range.
+- The address in `init [16]` or `--init '[16]=5'` is any number from 0 to 255, so `[0x10]` will do. A register takes exactly one value.
+- Only spaces, tabs and commas separate the words of assembly, and any number of them may come anywhere in a line. A form feed, which hex skips, is a mistake outside a comment.
+- A line has at most one label, with no space before its colon. A label may be named like an instruction or a register, as in `add:` or `r1:`.
+- Giving a register or a word twice is a mistake even if the values are the same, or `--init` overrides them.
+- A mistake in the options is reported before the program is read. Of several mistakes in one line's words, the leftmost is reported.
+- A word of over 80 bytes, which can never be right, is named by how it begins. It's refused at once, as is a line with more words than any `init` has, so a line needn't end to be refused.
 - The summary lists only the registers and memory words that aren't zero. Instruction addresses are printed in hex, as are illegal words, and all other numbers in decimal.
 - Whatever the delays, the columns line up for at least the table's first 200 lines and the event log's first 1,000. Later, a time that's too wide pushes the rest of its line along.
 - The report goes to standard output even after a fault. A closed pipe ends the run with 141.
