@@ -1,6 +1,7 @@
 import ./reference { reference_answer }
 import ./samples {
-  DelaySketch, ProgramSketch, delays_of, program_of, stopping_programs, uneven_delays, words_of,
+  DelaySketch, ProgramSketch, StartSketch, delays_of, idle_opening, program_of, start_of,
+  stopping_programs, uneven_delays, words_of,
 }
 import ./timing_model { modeled_run }
 
@@ -40,6 +41,16 @@ test "any delays give the reference's answer" (sketch: ProgramSketch, delay_sket
   words = words_of(sketch)
   ended = run_unobserved(program_of(words), delays_of(delay_sketch), 60)
   expect ended.stages.machine == reference_answer(words, 60)
+}
+
+test "any starting values give the reference's answer" (
+  sketch: ProgramSketch,
+  start_sketch: StartSketch,
+  delay_sketch: DelaySketch,
+) {
+  (words, start) = (words_of(sketch, opening: idle_opening), start_of(start_sketch))
+  ended = run_unobserved(program_of(words, start), delays_of(delay_sketch), 60)
+  expect ended.stages.machine == reference_answer(words, 60, start)
 }
 
 fn expect_modeled_finishes(words: [u16], timing: Delays) {

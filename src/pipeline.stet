@@ -76,7 +76,9 @@ pub type Pipeline {
     (@execute.work.outcome is none) == (@execute.work.color != @live_color)
   }
 
-pub fn Pipeline.new(code: Program) -> Pipeline { Pipeline { code } }
+pub fn Pipeline.new(code: Program) -> Pipeline {
+  Pipeline { code, machine: State { registers: code.start.registers, memory: code.start.memory } }
+}
 
 pub fn Pipeline.latch(self, stage: Stage) -> Latch {
   match stage {

@@ -1,10 +1,16 @@
-// The program's memory. It's apart from the data memory and can't be written, so an instruction
-// is the same however early it's fetched.
-import ./instruction { Address, Instruction, address_count }
+// A program, and the values that it starts from. Its instructions are apart from the data memory
+// and can't be written, so each is the same however early it's fetched.
+import ./instruction { Address, Instruction, address_count, register_count }
 
 pub const max_bytes = 2 * address_count
 
-pub type Program { instructions: [Instruction; address_count] }
+pub type Program { instructions: [Instruction; address_count], pub readonly start: StartingValues }
+
+// What the registers and the data memory hold before the first instruction.
+pub data StartingValues {
+  registers: [u32; register_count] = [0; register_count],
+  memory: [u32; address_count] = [0; address_count],
+}
 
 pub type LoadError = empty | half_an_instruction | too_long
 
@@ -19,8 +25,9 @@ pub LoadError is Shown {
 }
 
 // Reads instructions of two bytes each, with the high byte first.
-pub fn Program.load(bytes: [u8]) -> Program {
+pub fn Program.load(bytes: [u8], start: StartingValues = StartingValues {}) -> Program {
   claim succeeds == (0 < bytes.size <= max_bytes and bytes.size % 2 == 0)
+  claim if succeeds { result.start == start }
   claim if succeeds {
     every address: Address {
       result.at(address)
@@ -41,7 +48,7 @@ pub fn Program.load(bytes: [u8]) -> Program {
     instructions[at] = instruction.decode(bytes.load_be16(2 * at))
   }
 
-  Program { instructions }
+  Program { instructions, start }
 }
 
 pub fn Program.at(self, address: Address) -> Instruction { @instructions[address] }

@@ -1,4 +1,5 @@
 // A plain interpreter, written from README.md's table. It shares no code with the emulator.
+import ./program { StartingValues }
 import ./state { State }
 
 const word_values = 1 << 32
@@ -51,8 +52,12 @@ pub fn reference_step(words: [u16], edit machine: State) {
   if machine.stop is none { machine.next_address = u8(next) }
 }
 
-pub fn reference_answer(words: [u16], limit: Int) -> State {
-  var machine = State {}
+pub fn reference_answer(
+  words: [u16],
+  limit: Int,
+  start: StartingValues = StartingValues {},
+) -> State {
+  var machine = State { registers: start.registers, memory: start.memory }
   for _ in 0..limit { reference_step(words, edit machine) }
   machine
 }

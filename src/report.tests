@@ -1,15 +1,22 @@
 import ./instruction { Instruction }
 import ./pipeline { Stage }
+import ./program { StartingValues }
 import ./reference { reference_step }
 import ./samples {
-  DelayScales, DelaySketch, ProgramSketch, delays_at, delays_of, program_of, stopping_programs,
-  uneven_delays, words_of,
+  DelayScales, DelaySketch, ProgramSketch, StartSketch, delays_at, delays_of, idle_opening,
+  program_of, start_of, stopping_programs, uneven_delays, words_of,
 }
 import ./timing_model { ModeledRun, Passage, modeled_run }
 
-fn printed(words: [u16], timing: Delays, view: View, limit: Limit) -> Text {
+fn printed(
+  words: [u16],
+  timing: Delays,
+  view: View,
+  limit: Limit,
+  start: StartingValues = StartingValues {},
+) -> Text {
   var bytes = List<u8>()
-  _ = run(program_of(words), timing, limit, view, text => bytes.extend(text))
+  _ = run(program_of(words, start), timing, limit, view, text => bytes.extend(text))
   bytes.utf8_lossy()
 }
 
@@ -144,8 +151,8 @@ fn assembly_at(words: [u16], address: u8) -> Text {
   (words.get(address).map(instruction.decode) else Instruction.missing).assembly()
 }
 
-fn modeled_rows(words: [u16], model: ModeledRun) -> List<Text> {
-  var rows = List<Text>(), machine = State {}
+fn modeled_rows(words: [u16], start: StartingValues, model: ModeledRun) -> List<Text> {
+  var rows = List<Text>(), machine = State { registers: start.registers, memory: start.memory }
   for passage in model.passages {
     effect = if passage.is_stale() { "dropped" } else { step_and_describe(words, edit machine) }
     labels = "{passage.address.hex(2)} {assembly_at(words, passage.address)} {passage.color}"
@@ -279,14 +286,14 @@ fn expect_ties_in_order(lines: [Text], timing: Delays) {
   expect waits.is_sorted()
 }
 
-fn expect_modeled_log(words: [u16], timing: Delays, limit: Limit, log: Str) {
-  model = modeled_run(words, timing, limit)
+fn expect_modeled_log(words: [u16], timing: Delays, limit: Limit, start: StartingValues, log: Str) {
+  model = modeled_run(words, timing, limit, start)
   lines = log.lines()[1..].map(unpadded)
   expect lines.map(line => time_of(line)).is_sorted()
   expect_ties_in_order(lines, timing)
 
   // While the last instruction within the limit is written, each other stage may have one more.
-  ahead = modeled_run(words, timing, limit + 3)
+  ahead = modeled_run(words, timing, limit + 3, start)
   expect lines.filter(line => line.contains("goes to"))
     == modeled_redirections(timing, ahead.passages, model.end)
 
@@ -302,19 +309,24 @@ fn expect_modeled_log(words: [u16], timing: Delays, limit: Limit, log: Str) {
   }
 }
 
-fn expect_modeled_report(words: [u16], timing: Delays, limit: Limit) {
-  model = modeled_run(words, timing, limit)
+fn expect_modeled_report(
+  words: [u16],
+  timing: Delays,
+  limit: Limit,
+  start: StartingValues = StartingValues {},
+) {
+  model = modeled_run(words, timing, limit, start)
   summary = "{modeled_answer(model)}\n\n{modeled_comparison(model)}"
-  expect printed(words, timing, :summary, limit) == summary
+  expect printed(words, timing, :summary, limit, start) == summary
 
-  with_table = printed(words, timing, :table, limit)
+  with_table = printed(words, timing, :table, limit, start)
   (rows, after_rows) = with_table.cut_text("\n\n")
-  expect rows.lines()[2..].map(unpadded) == modeled_rows(words, model)
+  expect rows.lines()[2..].map(unpadded) == modeled_rows(words, start, model)
   expect after_rows == summary
 
-  with_log = printed(words, timing, :events, limit)
+  with_log = printed(words, timing, :events, limit, start)
   (log, after_log) = with_log.cut_text("\n\n")
-  expect_modeled_log(words, timing, limit, log)
+  expect_modeled_log(words, timing, limit, start, log)
   expect after_log == summary
 }
 
@@ -326,6 +338,16 @@ test "every view prints what the model says" (
   limit: ShortLimit,
 ) {
   expect_modeled_report(words_of(sketch), delays_of(delay_sketch), limit)
+}
+
+test "every view prints what the model says, from any starting values" (
+  sketch: ProgramSketch,
+  start_sketch: StartSketch,
+  delay_sketch: DelaySketch,
+  limit: ShortLimit,
+) {
+  words = words_of(sketch, opening: idle_opening)
+  expect_modeled_report(words, delays_of(delay_sketch), limit, start_of(start_sketch))
 }
 
 test "each way to stop is printed as the model says" {

@@ -1,11 +1,11 @@
-// Programs and delays for the other modules' tests.
+// Programs, starting values and delays for the other modules' tests.
 import ./delays { Delays }
-import ./program { Program }
+import ./program { Program, StartingValues }
 
-pub fn program_of(words: [u16]) -> Program {
+pub fn program_of(words: [u16], start: StartingValues = StartingValues {}) -> Program {
   var bytes = List<u8>()
   for word in words { bytes.put_be16(word) }
-  Program.load(bytes) catch _ { panic("a test's program has from 1 to 256 instructions") }
+  Program.load(bytes, start) catch _ { panic("a test's program has from 1 to 256 instructions") }
 }
 
 // A generated instruction. With few registers and addresses, instructions often depend on each
@@ -19,9 +19,14 @@ pub type Digit = u16 where it < 16
 pub type Few = u16 where it < 4
 pub type Ending = halt | fall_off | wrap_around
 
-pub fn words_of(sketch: ProgramSketch) -> List<u16> {
-  // These give the registers something to work on.
-  var words: List<u16> = [0x1103, 0x12C9, 0x33F7]
+// These give the registers something to work on.
+const usual_opening: List<u16> = [0x1103, 0x12C9, 0x33F7]
+
+// `or r0 r0 r0` leaves the starting values alone, and keeps a program from being empty.
+pub const idle_opening: List<u16> = [0x8000]
+
+pub fn words_of(sketch: ProgramSketch, opening: [u16] = usual_opening) -> List<u16> {
+  var words = copy opening
 
   // A jump may land on the ending, or just past it.
   destinations = words.size + sketch.body.size + 2
@@ -50,6 +55,27 @@ fn word_of(sketch: Sketch, destinations: Int) -> u16 {
   }
 
   (sketch.opcode << 12) | (sketch.first << 8) | low_byte
+}
+
+// Generated starting values. A register often holds an address, so that loads and stores work, and
+// every memory word is different.
+pub data StartSketch { registers: [Content; 4], memory_seed: u32 }
+pub type Content = address(u8) | number(u32)
+
+pub fn start_of(sketch: StartSketch) -> StartingValues {
+  var start = StartingValues {}
+  for register, content in sketch.registers {
+    start.registers[register] = match content {
+      :address(address) => address
+      :number(number) => number
+    }
+  }
+
+  for address in 0..256 {
+    start.memory[address] = sketch.memory_seed ^ u32(255 - address)
+  }
+
+  start
 }
 
 // Each way to stop, right after each kind of instruction that it might wrongly wait for or be

@@ -128,5 +128,9 @@ pub fn step(code: Program, before: State) -> State {
 
 // The right answer: the State after `count` instructions have been run one at a time.
 pub spec fn state_after(code: Program, count: Int) -> State {
-  if count <= 0 { State {} } else { step(code, state_after(code, count - 1)) }
+  if count <= 0 {
+    return State { registers: code.start.registers, memory: code.start.memory }
+  }
+
+  step(code, state_after(code, count - 1))
 }

@@ -2,6 +2,7 @@
 // instruction after another, with no events: each start is the latest of the things that it waits
 // for. It shares no code with the emulator.
 import ./delays { Delays }
+import ./program { StartingValues }
 import ./reference { reference_step }
 import ./state { State }
 
@@ -29,8 +30,14 @@ pub data ModeledRun {
   period: Int,
 }
 
-pub fn modeled_run(words: [u16], timing: Delays, limit: Int) -> ModeledRun {
-  var passages = List<Passage>(), machine = State {}, completed = 0, taken = 0
+pub fn modeled_run(
+  words: [u16],
+  timing: Delays,
+  limit: Int,
+  start: StartingValues = StartingValues {},
+) -> ModeledRun {
+  var machine = State { registers: start.registers, memory: start.memory }
+  var passages = List<Passage>(), completed = 0, taken = 0
   var fetch_free = 0, decode_free = 0, execute_free = 0, write_free = 0, written_at = [0; 16]
   var branch_arrives = 0, stale_address: u8 = 0
   var clock = ClockModel {}
