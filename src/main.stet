@@ -6,7 +6,8 @@ import io
 import ./delays { Delay, Delays, StageDelay }
 import ./emulator { Limit }
 import ./hex
-import ./program { Program }
+import ./inits { Inits }
+import ./program { Program, StartingValues }
 import ./report
 
 const standard = Delays {}
@@ -18,6 +19,7 @@ const default_limit = 1_000_000
 data Options {
   file: cli.FileOrDash,                    // the program's bytes, or - for standard input
   hex: Bool,                               // PROGRAM is written in hex, with # comments
+  init: List<(Text, Text)>,                // starting values, as in r1=1071 or '[16]=5,3,9'
   show: report.View = :table,              // what to print
   limit: Limit = default_limit,            // stop after this many instructions
   fetch: StageDelay = standard.fetch,      // time to fetch an instruction
@@ -30,7 +32,9 @@ data Options {
   branch: Delay = standard.branch,         // time for a taken branch to reach fetch
 }
 
-Options is cli.Cli { file as "PROGRAM", show as "--show" }
+Options is cli.Cli {
+  file as "PROGRAM", init as "--init PLACE=VALUES", show as "--show"
+}
 
 fn Options.timing(self) -> Delays {
   Delays {
@@ -53,14 +57,15 @@ table Exit      | code: u8 {
   output_lost   | 4
 }
 
-fn read_program(options: Options) -> Program {
+fn read_program(options: Options, overrides: Inits) -> Program {
   input = io.reader_or_stdin(options.file.path())
-  if options.hex { return Program.load(read_hex(input)) }
+  start = overrides.applied_to(StartingValues {})
+  if options.hex { return Program.load(read_hex(input), start) }
   bytes = input.read_all(max_bytes: program.max_bytes) catch io.Error { reason: :too_large, .. } {
     fail program.LoadError.too_long
   }
 
-  Program.load(bytes)
+  Program.load(bytes, start)
 }
 
 fn read_hex(take input: io.Reader) -> List<u8> {
@@ -85,11 +90,17 @@ fn main() -> u8 {
 
   // It runs the program that was loaded.
   claim before emulator.run(given, _, _, _) {
-    any Program.load(_) returned loaded { loaded == given }
+    any Program.load(_, _) returned loaded { loaded == given }
   }
 
   options = cli.read<Options>("unclocked") catch e { return cli.report(e) }
-  code = read_program(options) catch e { return io.report(Exit.bad_input.code, "unclocked: {e}") }
+  overrides = Inits.from_options(options.init) catch e {
+    return cli.report(cli.invalid("unclocked", "--init: {e}"))
+  }
+
+  code = read_program(options, overrides) catch e {
+    return io.report(Exit.bad_input.code, "unclocked: {e}")
+  }
 
   var exit = Exit.halted
   io.with_stdout(print => {

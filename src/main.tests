@@ -224,3 +224,44 @@ test "a reader that goes away ends a program that would never halt" with scenari
     expect process.wait_for_exit(1m) == 141
   })
 }
+
+test "starting values take no time, and don't count toward the limit" with scenarios {
+  options = "--show summary --carry 3 --limit 2 --init r1=0x7fffffff --init r2=1"
+  stdout = """
+    halted at 01, after 2 instructions
+    r1 = 2147483647
+    r2 = 1
+    r3 = 2147483648
+
+    self-timed  131 ns, with 0 stale instructions dropped
+    clocked     510 ns, in 5 cycles of 102 ns
+    speedup     3.89
+    additions   1, with a mean longest carry chain of 31.0 bits out of 32
+
+    """
+  with_tool(() => {
+    expect run_command("- --hex {options}", input: "4312 0000\n") == CommandResult { stdout }
+    expect run_bytes([0x43, 0x12, 0, 0], options) == CommandResult { stdout }
+  })
+}
+
+const a_value = "a value from -2147483648 to 4294967295"
+const a_place = "a register from r0 to r15, or a memory word from [0] to [255]"
+
+test "a bad --init is refused by name, before the program is read" with scenarios {
+  (option, message) = each(
+    ("r16=1", "expected {a_place}, but found r16"),
+    ("r1=", "expected {a_value}, but found \"\""),
+    ("[1]=1,,2", "expected {a_value}, but found \"\""),
+    ("[1]=1,", "expected {a_value}, but found \"\""),
+    ("r1=1=2", "expected {a_value}, but found \"1=2\""),
+    ("r1=1#", "expected {a_value}, but found \"1#\""),
+    ("r1=1,2", "expected nothing more, but found 2"),
+    ("[254]=1,2,3", "the value 3 would go past memory word 255"),
+    ("r1=1 --init r1=1", "r1 is given a starting value twice"),
+    ("[5]=1 --init [3]=1,2,3", "[5] is given a starting value twice"),
+  )
+  with_tool(() => {
+    expect run_command("nothing --init {option}") == refusal("--init: {message} (see --help)")
+  })
+}

@@ -1,0 +1,89 @@
+// Reads the words of a line of assembly, or of an --init option, and says what's wrong with them.
+import ./instruction { Address, Register }
+
+const max_number_size = 32
+
+pub table Kind | description: LogLine {
+  register     | "a register from r0 to r15"
+  place        | "a register from r0 to r15, or a memory word from [0] to [255]"
+  value        | "a value from -2147483648 to 4294967295"
+}
+
+pub type Mistake =
+  | wrong_word(expected: Kind, word: Text)
+  | missing_word(expected: Kind, previous: Text)
+  | extra_word(Text)
+  | given_twice(Place)
+  | past_memory(word: Text)
+
+pub Mistake is Shown {
+  fn text(self) -> LogLine {
+    match self {
+      :wrong_word(expected, word) => "expected {expected.description}, but found {word}"
+      :missing_word(expected, previous) => "after {previous}, expected {expected.description}"
+      :extra_word(word) => "expected nothing more, but found {word}"
+      :given_twice(:register(register)) => "r{register} is given a starting value twice"
+      :given_twice(:memory(address)) => "[{address}] is given a starting value twice"
+      :past_memory(word) => "the value {word} would go past memory word 255"
+    }
+  }
+}
+
+// Something that can be given a starting value.
+pub type Place = register(Register) | memory(Address)
+
+// The words of one line, which are read from left to right.
+pub type Words { items: [Text], position: Size = 0 } where items.size > 0
+
+pub fn Words.new(items: [Text]) -> Words {
+  require items.size > 0
+
+  Words { items }
+}
+
+pub fn Words.peek(self) -> read Text? { @items.get(@position) }
+
+// Returns what `parse` makes of the next word, which has to be of the expected kind.
+pub fn Words.next<T>(edit self, expected: Kind, parse: fn(Str) -> T?) -> T {
+  word = @peek() else fail Mistake.missing_word(expected, @items[@position - 1])
+  parsed = parse(word) else fail Mistake.wrong_word(expected, word)
+  @position += 1
+  parsed
+}
+
+pub fn Words.finish(self) {
+  if @peek() is some(word) { fail Mistake.extra_word(word) }
+}
+
+// A number that doesn't fit an Int is none too, since it's outside every range.
+pub fn number(word: Str) -> Int? {
+  if word.size > max_number_size { return none }
+  if word.strip_prefix("0x") is some(digits) { return digits.parse_digits(16) }
+  if word.strip_prefix("-") is some(digits) { return -(try digits.parse_digits(10)) }
+  word.parse_digits(10)
+}
+
+pub fn value(word: Str) -> u32? {
+  claim match number(word) {
+    some(exact) if 0 <= exact <= 4_294_967_295 => result is some(kept) and kept == exact
+    some(exact) if -2_147_483_648 <= exact < 0 =>
+      result is some(kept) and kept == exact + 4_294_967_296
+    else => result is none
+  }
+
+  written = try number(word)
+  if written < 0 { u32.wrap(try i32.of(written)) } else { u32.of(written) }
+}
+
+pub fn register(word: Str) -> Register? {
+  digits = try word.strip_prefix("r")
+  if digits.size > 1 and digits.starts_with("0") { return none }
+  Register.of(try u8.of(try digits.parse_digits(10)))
+}
+
+pub fn place(word: Str) -> Place? {
+  if register(word) is some(named) { return :register(named) }
+  :memory(try u8.of(try number(try inside_brackets(word))))
+}
+
+fn inside_brackets(word: Str) -> Str? { (try word.strip_prefix("[")).strip_suffix("]") }
