@@ -1,11 +1,16 @@
 import codec
+import ./source { Scanner }
 
 const mark = "\u{FEFF}"
 
 fn parse(text: [u8], piece_size: Size = 4096) -> List<u8> {
-  var parser = Parser.new()
-  for piece in text.chunks(piece_size) { parser.add(piece) }
-  parser.finish()
+  var scanner = Scanner.new(), parser = Parser.new()
+  for piece in text.chunks(piece_size) {
+    scanner.add(piece, (character, line_number) => parser.add(character, line_number))
+  }
+
+  scanner.finish((character, line_number) => parser.add(character, line_number))
+  parser.bytes
 }
 
 expect parse("110a 42 21\r\n\n\tF101# jnz 00\n# 1234\n0000")

@@ -9,6 +9,7 @@ import ./hex
 import ./inits { Inits }
 import ./program { Program, StartingValues }
 import ./report
+import ./source { Scanner }
 
 const standard = Delays {}
 
@@ -70,8 +71,14 @@ fn read_program(options: Options, overrides: Inits) -> Program {
 
 fn read_hex(take input: io.Reader) -> List<u8> {
   var parser = hex.Parser.new()
-  for piece in take input { parser.add(piece) }
-  parser.finish()
+  scan(input, (character, line_number) => parser.add(character, line_number))
+  parser.bytes
+}
+
+fn scan<E>(take input: io.Reader, emit: fn(u8, Int) fails E) {
+  var scanner = Scanner.new()
+  for piece in take input { scanner.add(piece, emit) }
+  scanner.finish(emit)
 }
 
 spec fn Options.asks_for(self, timing: Delays, limit: Limit) -> Bool {
