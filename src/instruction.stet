@@ -50,6 +50,41 @@ pub fn decode(word: u16) -> Instruction {
   }
 }
 
+pub fn Instruction.encode(self) -> u16 {
+  match self {
+    :halt => 0
+    :set(target, byte) => pack(0x1, target, byte)
+    :append(target, byte) => pack(0x2, target, byte)
+    :add_constant(target, constant) => pack(0x3, target, u8.wrap(constant))
+    :compute(operation, target, left, right) =>
+      pack(opcode_of(operation), target, 16 * left + right)
+    :load(target, pointer) => pack(0xC, target, 16 * pointer)
+    :store(source, pointer) => pack(0xD, source, 16 * pointer)
+    :jump_if_zero(tested, destination) => pack(0xE, tested, destination)
+    :jump_unless_zero(tested, destination) => pack(0xF, tested, destination)
+    :illegal(word) => word
+    :missing => panic("a missing instruction has no word")
+  }
+}
+
+fn pack(opcode: u8, first: Register, low_byte: u8) -> u16 { 4096 * opcode + 256 * first + low_byte }
+
+table opcode_of(operation: Operation) -> u8 {
+  :add         => 0x4
+  :sub         => 0x5
+  :less        => 0x6
+  :bit_and     => 0x7
+  :bit_or      => 0x8
+  :bit_xor     => 0x9
+  :shift_left  => 0xA
+  :shift_right => 0xB
+}
+
+pub proof fn encoding_loses_nothing(word: u16, given: Instruction) {
+  claim decode(word) != :missing and decode(word).encode() == word
+  claim if given is not :illegal(_) | :missing { decode(given.encode()) == given }
+}
+
 // Returns the registers that the instruction reads. If there's only one, it's given twice.
 pub fn Instruction.operands(self) -> (Register, Register)? {
   match self {
@@ -64,7 +99,7 @@ pub fn Instruction.reads(self, register: Register) -> Bool {
   @operands() is some((one, other)) and (register == one or register == other)
 }
 
-table mnemonic(operation: Operation) -> Str {
+pub table mnemonic(operation: Operation) -> Str {
   :add         => "add"
   :sub         => "sub"
   :less        => "less"

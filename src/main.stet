@@ -3,6 +3,7 @@
 // Runs a program on a self-timed processor, and prints its timings beside a clocked one's.
 import cli
 import io
+import ./asm
 import ./delays { Delay, Delays, StageDelay }
 import ./emulator { Limit }
 import ./hex
@@ -20,6 +21,7 @@ const default_limit = 1_000_000
 data Options {
   file: cli.FileOrDash,                    // the program's bytes, or - for standard input
   hex: Bool,                               // PROGRAM is written in hex, with # comments
+  asm: Bool,                               // PROGRAM is written in assembly
   init: List<(Text, Text)>,                // starting values, as in r1=1071 or '[16]=5,3,9'
   show: report.View = :table,              // what to print
   limit: Limit = default_limit,            // stop after this many instructions
@@ -31,7 +33,7 @@ data Options {
   memory: Delay = standard.memory,         // extra time in write for a load or a store
   handshake: Delay = standard.handshake,   // time for an acknowledgment to get back
   branch: Delay = standard.branch,         // time for a taken branch to reach fetch
-}
+} where not (asm and hex), "--asm can't be used with --hex"
 
 Options is cli.Cli {
   file as "PROGRAM", init as "--init PLACE=VALUES", show as "--show"
@@ -61,6 +63,7 @@ table Exit      | code: u8 {
 fn read_program(options: Options, overrides: Inits) -> Program {
   input = io.reader_or_stdin(options.file.path())
   start = overrides.applied_to(StartingValues {})
+  if options.asm { return Program.load(read_assembly(input), start) }
   if options.hex { return Program.load(read_hex(input), start) }
   bytes = input.read_all(max_bytes: program.max_bytes) catch io.Error { reason: :too_large, .. } {
     fail program.LoadError.too_long
@@ -73,6 +76,12 @@ fn read_hex(take input: io.Reader) -> List<u8> {
   var parser = hex.Parser.new()
   scan(input, (character, line_number) => parser.add(character, line_number))
   parser.bytes
+}
+
+fn read_assembly(take input: io.Reader) -> List<u8> {
+  var parser = asm.Parser.new()
+  scan(input, (character, line_number) => parser.add(character, line_number))
+  parser.finish()
 }
 
 fn scan<E>(take input: io.Reader, emit: fn(u8, Int) fails E) {

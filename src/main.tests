@@ -265,3 +265,24 @@ test "a bad --init is refused by name, before the program is read" with scenario
     expect run_command("nothing --init {option}") == refusal("--init: {message} (see --help)")
   })
 }
+
+fn run_assembly(text: Str, options: Str = "") -> CommandResult {
+  run_command("- --asm {options}".trim(), input: text)
+}
+
+test "assembly is run, and a mistake in it is refused" with scenarios {
+  with_tool(() => {
+    expect run_assembly("set r1 10\nadd r2 r2 r1\naddi r1 -1\njnz r1 01\nstore r2 [r0]\nhalt")
+      == run_bytes(sum_to_ten)
+    expect run_assembly("halt\n0000") == refusal("line 2: expected an instruction, but found 0000")
+    expect run_assembly("# nothing\n") == refusal("the program is empty")
+    expect run_assembly("halt", "--hex") == refusal("--asm can't be used with --hex (see --help)")
+  })
+}
+
+test "the help has --asm and --init" with scenarios {
+  with_tool(() => {
+    help = run_command("--help").stdout
+    expect help.contains("\n  --asm ") and help.contains("\n  --init ")
+  })
+}

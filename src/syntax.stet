@@ -4,15 +4,24 @@ import ./instruction { Address, Register }
 const max_number_size = 32
 
 pub table Kind | description: LogLine {
+  mnemonic     | "an instruction"
   register     | "a register from r0 to r15"
+  pointer      | "a register in brackets, from [r0] to [r15]"
+  byte         | "a number from 0 to 255"
+  set_byte     | "a number from 0 to 255 (for others, use const)"
+  signed_byte  | "a number from -128 to 127"
+  target       | "two hex digits"
+  illegal_word | "four hex digits that are an illegal word"
   place        | "a register from r0 to r15, or a memory word from [0] to [255]"
   value        | "a value from -2147483648 to 4294967295"
 }
 
 pub type Mistake =
   | wrong_word(expected: Kind, word: Text)
-  | missing_word(expected: Kind, previous: Text)
+  | missing_word(expected: Kind, so_far: Text)
   | extra_word(Text)
+  | long_word(Text)
+  | too_many_instructions(mnemonic: Text)
   | given_twice(Place)
   | past_memory(word: Text)
 
@@ -20,8 +29,11 @@ pub Mistake is Shown {
   fn text(self) -> LogLine {
     match self {
       :wrong_word(expected, word) => "expected {expected.description}, but found {word}"
-      :missing_word(expected, previous) => "after {previous}, expected {expected.description}"
+      :missing_word(expected, so_far) => "after {so_far}, expected {expected.description}"
       :extra_word(word) => "expected nothing more, but found {word}"
+      :long_word(word) => "the word {word} is too long"
+      :too_many_instructions(mnemonic) =>
+        "with this {mnemonic}, the program has more than 256 instructions"
       :given_twice(:register(register)) => "r{register} is given a starting value twice"
       :given_twice(:memory(address)) => "[{address}] is given a starting value twice"
       :past_memory(word) => "the value {word} would go past memory word 255"
@@ -29,23 +41,25 @@ pub Mistake is Shown {
   }
 }
 
+pub data BadLine { line_number: Int, mistake: Mistake }
+
+pub BadLine is Shown {
+  fn text(self) -> LogLine { "line {@line_number}: {@mistake}" }
+}
+
 // Something that can be given a starting value.
 pub type Place = register(Register) | memory(Address)
 
 // The words of one line, which are read from left to right.
-pub type Words { items: [Text], position: Size = 0 } where items.size > 0
+pub type Words { items: [Text], position: Size = 0 }
 
-pub fn Words.new(items: [Text]) -> Words {
-  require items.size > 0
-
-  Words { items }
-}
+pub fn Words.new(items: [Text]) -> Words { Words { items } }
 
 pub fn Words.peek(self) -> read Text? { @items.get(@position) }
 
 // Returns what `parse` makes of the next word, which has to be of the expected kind.
 pub fn Words.next<T>(edit self, expected: Kind, parse: fn(Str) -> T?) -> T {
-  word = @peek() else fail Mistake.missing_word(expected, @items[@position - 1])
+  word = @peek() else fail Mistake.missing_word(expected, @items.join(" "))
   parsed = parse(word) else fail Mistake.wrong_word(expected, word)
   @position += 1
   parsed
@@ -62,6 +76,10 @@ pub fn number(word: Str) -> Int? {
   if word.strip_prefix("-") is some(digits) { return -(try digits.parse_digits(10)) }
   word.parse_digits(10)
 }
+
+pub fn byte(word: Str) -> u8? { u8.of(try number(word)) }
+
+pub fn signed_byte(word: Str) -> i8? { i8.of(try number(word)) }
 
 pub fn value(word: Str) -> u32? {
   claim match number(word) {
@@ -81,9 +99,22 @@ pub fn register(word: Str) -> Register? {
   Register.of(try u8.of(try digits.parse_digits(10)))
 }
 
+pub fn pointer(word: Str) -> Register? { register(try inside_brackets(word)) }
+
 pub fn place(word: Str) -> Place? {
   if register(word) is some(named) { return :register(named) }
-  :memory(try u8.of(try number(try inside_brackets(word))))
+  :memory(try byte(try inside_brackets(word)))
 }
 
 fn inside_brackets(word: Str) -> Str? { (try word.strip_prefix("[")).strip_suffix("]") }
+
+pub fn address(word: Str) -> Address? { u8.of(try hex_digits(word, 2)) }
+
+pub fn illegal_word(word: Str) -> u16? {
+  bits = try u16.of(try hex_digits(word, 4))
+  if instruction.decode(bits) is :illegal(_) { bits } else { none }
+}
+
+fn hex_digits(word: Str, count: Size) -> Int? {
+  if word.size == count { word.parse_digits(16) } else { none }
+}
