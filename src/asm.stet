@@ -1,4 +1,5 @@
-// Splits assembly into lines of words for the assembler, keeping only so much of one line.
+// Splits assembly into labels and lines of words for the assembler, keeping only so much of one
+// line.
 import ./assembler { Assembler }
 import ./instruction { address_count }
 import ./syntax { BadLine, Mistake }
@@ -13,6 +14,7 @@ const max_words = 2 + address_count
 pub type Parser {
   word: List<u8> = [],
   earlier_words: List<Text> = [],
+  has_label: Bool = false,
   assembler: Assembler = Assembler.new(),
 }
   // However long a line is, only this much of it is kept.
@@ -21,40 +23,50 @@ pub type Parser {
 pub fn Parser.new() -> Parser { Parser {} }
 
 pub fn Parser.add(edit self, character: u8, line_number: Int) {
-  @add_to_line(character) catch mistake { fail BadLine { line_number, mistake } }
+  @add_to_line(character, line_number) catch mistake { fail BadLine { line_number, mistake } }
 }
 
 pub fn Parser.finish(self) -> List<u8> { @assembler.finish() }
 
-fn Parser.add_to_line(edit self, character: u8) {
+fn Parser.add_to_line(edit self, character: u8, line_number: Int) {
   match character {
-    ' ' | '\t' | ',' => @end_word()
+    ' ' | '\t' | ',' => @end_word(line_number)
     '\n' => {
-      @end_word()
-      if not @earlier_words.is_empty() { @assembler.add_line(@earlier_words) }
+      @end_word(line_number)
+      if not @earlier_words.is_empty() { @assembler.add_line(@earlier_words, line_number) }
       @earlier_words.clear()
+      @has_label = false
     }
-    _ if @word.size == max_word_size => @refuse_long_word()
+    ':' if @is_in_first_word() => {
+      @assembler.add_label(@word.utf8_lossy())
+      @word.clear()
+      @has_label = true
+    }
+    _ if @word.size == max_word_size => @refuse_long_word(line_number)
     else => @word.push(character)
   }
 }
 
-fn Parser.end_word(edit self) {
+fn Parser.is_in_first_word(self) -> Bool {
+  not @word.is_empty() and @earlier_words.is_empty() and not @has_label
+}
+
+fn Parser.end_word(edit self, line_number: Int) {
   if @word.is_empty() { return }
   word = @word.utf8_lossy()
-  if @earlier_words.size == max_words { return @refuse_line(word) }
+  if @earlier_words.size == max_words { return @refuse_line(word, line_number) }
   @earlier_words.push(word)
   @word.clear()
 }
 
-fn Parser.refuse_long_word(edit self) {
+fn Parser.refuse_long_word(edit self, line_number: Int) {
   word = "{@word.trim_partial_char().utf8_lossy()}..."
   if @earlier_words.is_empty() { fail Mistake.long_word(word) }
-  @refuse_line(word)
+  @refuse_line(word, line_number)
 }
 
 // The line can't be right with this word, but its first mistake may be an earlier one.
-fn Parser.refuse_line(edit self, word: Text) {
-  @assembler.add_line(@earlier_words + [word])
+fn Parser.refuse_line(edit self, word: Text, line_number: Int) {
+  @assembler.add_line(@earlier_words + [word], line_number)
   panic("no line has so many words, or so long a word")
 }

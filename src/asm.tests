@@ -84,3 +84,53 @@ test "a 257th instruction is refused where it arises" {
   expect outcome("halt\n".repeat(256) + "\nadd r1 r1 r1\nbogus")
     == "line 258: with this add, the program has more than 256 instructions"
 }
+
+test "a label names the next instruction's address, even if none follows" {
+  expect outcome("halt\n  a:jz r1 A\nb:\n\nA: jnz r2 a\njz r3 b\njz r4 end\nend:")
+    == "0000 e102 f201 e302 e405"
+  for (halts, jump) in [(254, "e0ff"), (255, "e000")] {
+    expect outcome("jz r0 end\n{"halt\n".repeat(halts)}end:").starts_with(jump)
+  }
+}
+
+test "a name may look like anything but an address" {
+  name = each("a", "_", "_1", "ag", "add", "dead", "r1", "const", "init", "x".repeat(32))
+  expect outcome("halt\n{name}: jz r0 {name}") == "0000 e001"
+}
+
+test "a bad name is refused where it's defined or used" {
+  for name in ["ad", "F0", "00"] {
+    expect outcome("{name}: halt").starts_with("line 1: the label {name} must be 1 to 32 ")
+  }
+
+  for name in ["5", "1st", "100", "0x05", "-1", "a-b", "x".repeat(33)] {
+    expect outcome("{name}: halt").starts_with("line 1: the label {name} must be 1 to 32 ")
+    expect outcome("jz r0 {name}\nbogus")
+      == "line 1: expected a label or two hex digits, but found {name}"
+  }
+
+  expect outcome("café:").starts_with("line 1: the label \"café\" must be 1 to 32 ")
+}
+
+test "only a line's first word can be a label" {
+  expect outcome("a: b: halt") == "line 1: expected an instruction, but found b:"
+  expect outcome("a:: halt") == "line 1: expected an instruction, but found :"
+  expect outcome("a : halt") == "line 1: expected an instruction, but found a"
+  expect outcome(": halt") == "line 1: expected an instruction, but found :"
+  expect outcome("halt a:") == "line 1: expected nothing more, but found a:"
+}
+
+test "there may be 1,000 labels, all different" {
+  labels = List.filled_by(1000, number => "label{number}:\n").join("")
+  expect outcome("halt\n{labels}jz r0 label999") == "0000 e001"
+  expect outcome("{labels}extra:")
+    == "line 1001: with extra, the program has more than 1,000 labels"
+  expect outcome("{labels}label7:") == "line 1001: the label label7 is defined twice"
+}
+
+test "the first use of an undefined label is reported, if nothing else is wrong" {
+  text = "Loop: addi r1 1\njnz r1 loop\njz r1 gone\njz r1 loop\n"
+  expect outcome(text) == "line 2: the label loop isn't defined"
+  expect outcome(text + "Loop:") == "line 5: the label Loop is defined twice"
+  expect outcome(text + "bogus") == "line 5: expected an instruction, but found bogus"
+}

@@ -1,19 +1,55 @@
 // Turns lines of assembly into a program's bytes.
-import ./instruction { Instruction, Operation, Register, address_count }
-import ./syntax { Mistake, Words }
+import ./instruction { Address, Instruction, Operation, Register, address_count }
+import ./syntax { BadLine, Mistake, Words }
 
-pub type Assembler { code: List<u16> = [] }
+const max_labels = 1000
+
+pub type Assembler {
+  code: List<u16> = [],
+  labels: Map<Text, Address> = Map(),
+  label_uses: List<LabelUse> = [],
+}
   // However long the text is, no more than a program's worth is kept.
-  claim @code.size <= address_count
+  claim @label_uses.size <= @code.size <= address_count and @labels.size <= max_labels
+
+// A jump whose destination is left as 00 until all the labels are known.
+type LabelUse { name: Text, jump: Address, line_number: Int }
 
 pub fn Assembler.new() -> Assembler { Assembler {} }
 
-pub fn Assembler.add_line(edit self, line: [Text]) {
+pub fn Assembler.add_label(edit self, name: Str) {
+  if not syntax.is_name(name) { fail Mistake.bad_label(name) }
+  if @labels.has(name) { fail Mistake.repeated_label(name) }
+  if @labels.size == max_labels { fail Mistake.too_many_labels(name) }
+  @labels[name] = @next_address()
+}
+
+// The address after ff is 00.
+fn Assembler.next_address(self) -> Address { u8.wrap(@code.size) }
+
+pub fn Assembler.add_line(edit self, line: [Text], line_number: Int) {
   var words = Words.new(line)
   mnemonic = words.next(:mnemonic, word => some("{word}"))
-  parsed = read_instruction(mnemonic, edit words)
+  match mnemonic {
+    "jz" | "jnz" => @add_jump(mnemonic, edit words, line_number)
+    else => @push(mnemonic, read_instruction(mnemonic, edit words))
+  }
+
   words.finish()
-  @push(mnemonic, parsed)
+}
+
+fn Assembler.add_jump(edit self, mnemonic: Str, edit words: Words, line_number: Int) {
+  tested = read_register(edit words)
+  target = words.next(:target, syntax.target)
+  destination = if target is :address(address) { address } else { 0 }
+  jump = @next_address()
+  if mnemonic == "jz" {
+    @push(mnemonic, :jump_if_zero(tested, destination))
+  } else {
+    @push(mnemonic, :jump_unless_zero(tested, destination))
+  }
+
+  if target is :label(name) { @label_uses.push(LabelUse { name, jump, line_number }) }
 }
 
 fn Assembler.push(edit self, mnemonic: Str, given: Instruction) {
@@ -29,8 +65,6 @@ fn read_instruction(mnemonic: Str, edit words: Words) -> Instruction {
     "addi" => :add_constant(read_register(edit words), words.next(:signed_byte, syntax.signed_byte))
     "load" => :load(read_register(edit words), words.next(:pointer, syntax.pointer))
     "store" => :store(read_register(edit words), words.next(:pointer, syntax.pointer))
-    "jz" => :jump_if_zero(read_register(edit words), words.next(:target, syntax.address))
-    "jnz" => :jump_unless_zero(read_register(edit words), words.next(:target, syntax.address))
     "illegal" => :illegal(words.next(:illegal_word, syntax.illegal_word))
     else => {
       operation = Operation.all.first_where(known => instruction.mnemonic(known) == mnemonic)
@@ -46,5 +80,10 @@ fn read_register(edit words: Words) -> Register { words.next(:register, syntax.r
 pub fn Assembler.finish(self) -> List<u8> {
   var bytes = List<u8>()
   for word in @code { bytes.put_be16(word) }
+  for use in @label_uses {
+    bytes[2 * Int(use.jump) + 1] = @labels.get(use.name)
+      else fail BadLine { line_number: use.line_number, mistake: :undefined_label(use.name) }
+  }
+
   bytes
 }

@@ -286,3 +286,12 @@ test "the help has --asm and --init" with scenarios {
     expect help.contains("\n  --asm ") and help.contains("\n  --init ")
   })
 }
+
+test "an undefined label is reported only if there's no other mistake" with scenarios {
+  with_tool(() => {
+    expect run_assembly("jz r0 nowhere\r\n# too big for set\r\nset r1 256\r\nbogus\r\n")
+      == refusal("line 3: expected a number from 0 to 255 (for others, use const), but found 256")
+    expect run_assembly("Loop: addi r1 1\njnz r1 loop\njz r1 gone\nhalt\n")
+      == refusal("line 2: the label loop isn't defined")
+  })
+}

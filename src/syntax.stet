@@ -2,6 +2,7 @@
 import ./instruction { Address, Register }
 
 const max_number_size = 32
+const max_name_size = 32
 
 pub table Kind | description: LogLine {
   mnemonic     | "an instruction"
@@ -10,7 +11,7 @@ pub table Kind | description: LogLine {
   byte         | "a number from 0 to 255"
   set_byte     | "a number from 0 to 255 (for others, use const)"
   signed_byte  | "a number from -128 to 127"
-  target       | "two hex digits"
+  target       | "a label or two hex digits"
   illegal_word | "four hex digits that are an illegal word"
   place        | "a register from r0 to r15, or a memory word from [0] to [255]"
   value        | "a value from -2147483648 to 4294967295"
@@ -22,6 +23,10 @@ pub type Mistake =
   | extra_word(Text)
   | long_word(Text)
   | too_many_instructions(mnemonic: Text)
+  | bad_label(Text)
+  | repeated_label(Text)
+  | undefined_label(Text)
+  | too_many_labels(Text)
   | given_twice(Place)
   | past_memory(word: Text)
 
@@ -34,6 +39,10 @@ pub Mistake is Shown {
       :long_word(word) => "the word {word} is too long"
       :too_many_instructions(mnemonic) =>
         "with this {mnemonic}, the program has more than 256 instructions"
+      :bad_label(name) => "the label {name} must be 1 to {max_name_size} ASCII letters, digits or underscores, and can't begin with a digit or be two hex digits"
+      :repeated_label(name) => "the label {name} is defined twice"
+      :undefined_label(name) => "the label {name} isn't defined"
+      :too_many_labels(name) => "with {name}, the program has more than 1,000 labels"
       :given_twice(:register(register)) => "r{register} is given a starting value twice"
       :given_twice(:memory(address)) => "[{address}] is given a starting value twice"
       :past_memory(word) => "the value {word} would go past memory word 255"
@@ -49,6 +58,8 @@ pub BadLine is Shown {
 
 // Something that can be given a starting value.
 pub type Place = register(Register) | memory(Address)
+
+pub type Target = address(Address) | label(Text)
 
 // The words of one line, which are read from left to right.
 pub type Words { items: [Text], position: Size = 0 }
@@ -108,7 +119,19 @@ pub fn place(word: Str) -> Place? {
 
 fn inside_brackets(word: Str) -> Str? { (try word.strip_prefix("[")).strip_suffix("]") }
 
-pub fn address(word: Str) -> Address? { u8.of(try hex_digits(word, 2)) }
+pub fn target(word: Str) -> Target? {
+  if is_name(word) { return :label(word) }
+  :address(try u8.of(try hex_digits(word, 2)))
+}
+
+pub fn is_name(word: Str) -> Bool {
+  1 <= word.size <= max_name_size
+    and word.bytes.all(
+      character => character.is_letter() or character.is_digit() or character == '_'
+    )
+    and not word[0].is_digit()
+    and hex_digits(word, 2) is none
+}
 
 pub fn illegal_word(word: Str) -> u16? {
   bits = try u16.of(try hex_digits(word, 4))
