@@ -134,3 +134,27 @@ test "the first use of an undefined label is reported, if nothing else is wrong"
   expect outcome(text + "Loop:") == "line 5: the label Loop is defined twice"
   expect outcome(text + "bogus") == "line 5: expected an instruction, but found bogus"
 }
+
+fn constant(value: Str) -> Text { outcome("const r1 {value}") }
+
+test constant {
+  "0"           => "1100"
+  "255"         => "11ff"
+  "256"         => "1101 2100"
+  "1071"        => "1104 212f"
+  "65535"       => "11ff 21ff"
+  "0x10000"     => "1101 2100 2100"
+  "0xffffff"    => "11ff 21ff 21ff"
+  "0x1000000"   => "1101 2100 2100 2100"
+  "-1"          => "11ff 21ff 21ff 21ff"
+  "-2147483648" => "1180 2100 2100 2100"
+  "4294967296"  => "line 1: expected a value from -2147483648 to 4294967295, but found 4294967296"
+  "1 2"         => "line 1: expected nothing more, but found 2"
+}
+
+test "each instruction of a const has its own address" {
+  expect outcome("a: const r1 256\nb: jz r0 a\njz r0 b") == "1101 2100 e000 e002"
+  expect assemble("const r1 -1\n".repeat(64)).size == 512
+  expect outcome("halt\n" + "const r1 -1\n".repeat(64))
+    == "line 65: with this const, the program has more than 256 instructions"
+}

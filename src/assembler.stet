@@ -31,6 +31,10 @@ pub fn Assembler.add_line(edit self, line: [Text], line_number: Int) {
   var words = Words.new(line)
   mnemonic = words.next(:mnemonic, word => some("{word}"))
   match mnemonic {
+    "const" => {
+      target = read_register(edit words)
+      for part in expand_const(target, words.next(:value, syntax.value)) { @push(mnemonic, part) }
+    }
     "jz" | "jnz" => @add_jump(mnemonic, edit words, line_number)
     else => @push(mnemonic, read_instruction(mnemonic, edit words))
   }
@@ -55,6 +59,14 @@ fn Assembler.add_jump(edit self, mnemonic: Str, edit words: Words, line_number: 
 fn Assembler.push(edit self, mnemonic: Str, given: Instruction) {
   if @code.size == address_count { fail Mistake.too_many_instructions(mnemonic) }
   @code.push(given.encode())
+}
+
+// Returns one set and the fewest appends that make the value.
+fn expand_const(target: Register, value: u32) -> List<Instruction> {
+  bytes = value.be_bytes()
+  first = bytes.find_where(byte => byte != 0) else (bytes.size - 1)
+  [Instruction.set(target, bytes[first])]
+    + bytes[first + 1..].map(byte => Instruction.append(target, byte))
 }
 
 fn read_instruction(mnemonic: Str, edit words: Words) -> Instruction {

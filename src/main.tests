@@ -295,3 +295,61 @@ test "an undefined label is reported only if there's no other mistake" with scen
       == refusal("line 2: the label loop isn't defined")
   })
 }
+
+test "assembly with labels and consts runs as its hex does, in every view" with scenarios {
+  text = """
+    # greatest common divisor
+            const r1 1071
+            const r2 0x1CE
+    again:  less r3 r1 r2
+            jnz r3 smaller
+            sub r1, r1, r2
+            jz r0 again
+    smaller:
+            jz r1 done
+            sub r2 r2 r1
+            jnz r2 04
+    done:or r1 r1 r2
+            halt
+
+    """
+  stdout = """
+    halted at 0c, after 60 instructions
+    r1 = 21
+    r2 = 21
+    r3 = 1
+
+    self-timed  1,612 ns, with 34 stale instructions dropped
+    clocked     4,408 ns, in 116 cycles of 38 ns
+    speedup     2.73
+    additions   25, with a mean longest carry chain of 22.0 bits out of 32
+
+    """
+  with_tool(() => {
+    expect run_assembly(text, "--show summary") == CommandResult { stdout }
+    for view in report.View.all {
+      expect run_assembly(text, "--show {view.name}")
+        == run_bytes(gcd_example, "--hex --show {view.name}")
+    }
+  })
+}
+
+test "assembly may have a byte-order mark, any line ends and a label at its end" with scenarios {
+  text = "{mark}const r1 0\r\nconst r2 256 # two\rconst\tr3\t0x10000\nconst r4 -1\n"
+    + "addi r4 -128\njz r1 end\nillegal c121\nend:"
+  stdout = """
+    fault: ran past the end at 0d, after 13 instructions
+    r2 = 256
+    r3 = 65536
+    r4 = 4294967167
+
+    self-timed  198 ns, with 2 stale instructions dropped
+    clocked     950 ns, in 25 cycles of 38 ns
+    speedup     4.80
+    additions   1, with a mean longest carry chain of 1.0 bits out of 32
+
+    """
+  with_tool(() => {
+    expect run_assembly(text, "--show summary") == CommandResult { exit_code: 1, stdout }
+  })
+}
