@@ -1,6 +1,6 @@
 // Splits assembly into labels and lines of words for the assembler, keeping only so much of one
 // line.
-import ./assembler { Assembler }
+import ./assembler { Assembler, Image }
 import ./instruction { address_count }
 import ./syntax { BadLine, Mistake }
 
@@ -26,7 +26,7 @@ pub fn Parser.add(edit self, character: u8, line_number: Int) {
   @add_to_line(character, line_number) catch mistake { fail BadLine { line_number, mistake } }
 }
 
-pub fn Parser.finish(self) -> List<u8> { @assembler.finish() }
+pub fn Parser.finish(self) -> Image { @assembler.finish() }
 
 fn Parser.add_to_line(edit self, character: u8, line_number: Int) {
   match character {

@@ -3,7 +3,7 @@ import ./source { Scanner }
 
 const mark = "\u{FEFF}"
 
-fn assemble(text: [u8], piece_size: Size = 4096) -> List<u8> {
+fn assemble(text: [u8], piece_size: Size = 4096) -> Image {
   var scanner = Scanner.new(), parser = Parser.new()
   for piece in text.chunks(piece_size) {
     scanner.add(piece, (character, line_number) => parser.add(character, line_number))
@@ -15,15 +15,15 @@ fn assemble(text: [u8], piece_size: Size = 4096) -> List<u8> {
 
 // Returns the program in hex, or the message for its mistake.
 fn outcome(text: [u8]) -> Text {
-  bytes = assemble(text) catch e { return "{e}" }
-  bytes.chunks(2).map(word => codec.hex(word)).join(" ")
+  image = assemble(text) catch e { return "{e}" }
+  image.bytes.chunks(2).map(word => codec.hex(word)).join(" ")
 }
 
 test "what the table prints for any word assembles back to that word" {
   high = u8(each(0..256))
   bytes = List.filled_by(512, at => if at % 2 == 0 { high } else { u8(at / 2) })
   lines = bytes.chunks(2).map(word => instruction.decode(word.load_be16(0)).assembly())
-  expect assemble(lines.join("\n")) == bytes
+  expect assemble(lines.join("\n")).bytes == bytes
 }
 
 test "words are separated by spaces, tabs or commas" {
@@ -154,7 +154,33 @@ test constant {
 
 test "each instruction of a const has its own address" {
   expect outcome("a: const r1 256\nb: jz r0 a\njz r0 b") == "1101 2100 e000 e002"
-  expect assemble("const r1 -1\n".repeat(64)).size == 512
+  expect assemble("const r1 -1\n".repeat(64)).bytes.size == 512
   expect outcome("halt\n" + "const r1 -1\n".repeat(64))
     == "line 65: with this const, the program has more than 256 instructions"
+}
+
+fn init(words: Str) -> Text {
+  outcome("init [4] 0 0\ninit r4 0\nhere: init {words}\njz r0 here")
+}
+
+test init {
+  "r1 1"        => "e000"
+  "[254] 1 2"   => "e000"
+  "[254] 1 2 3" => "line 3: the value 3 would go past memory word 255"
+  "r1 1 2"      => "line 3: expected nothing more, but found 2"
+  "r4 0"        => "line 3: r4 is given a starting value twice"
+  "[5] 0"       => "line 3: [5] is given a starting value twice"
+  "[2] 1 2 3 x" => "line 3: [4] is given a starting value twice"
+  "[1]"         => "line 3: after \"init [1]\", expected a value from -2147483648 to 4294967295"
+}
+
+test "one line can fill memory with the longest numbers, even after 256 instructions" {
+  values = List.filled_by(256, address => (1000 + address).zero_pad(32)).join(" ")
+  text = "{"halt\n".repeat(256)}end: init [{"0".repeat(32)}] {values}"
+  inits = assemble(text).inits
+  for address in 0..256 {
+    expect inits.get(:memory(u8(address))) == u32(1000 + address)
+  }
+
+  expect outcome("{text} 7 8") == "line 257: the value 7 would go past memory word 255"
 }

@@ -1,13 +1,18 @@
-// Turns lines of assembly into a program's bytes.
+// Turns lines of assembly into a program's bytes and starting values.
+import ./inits { Inits }
 import ./instruction { Address, Instruction, Operation, Register, address_count }
 import ./syntax { BadLine, Mistake, Words }
 
 const max_labels = 1000
 
+// What a program's file comes to. Only assembly has inits.
+pub data Image { bytes: List<u8>, inits: Inits = Inits.new() }
+
 pub type Assembler {
   code: List<u16> = [],
   labels: Map<Text, Address> = Map(),
   label_uses: List<LabelUse> = [],
+  inits: Inits = Inits.new(),
 }
   // However long the text is, no more than a program's worth is kept.
   claim @label_uses.size <= @code.size <= address_count and @labels.size <= max_labels
@@ -31,6 +36,7 @@ pub fn Assembler.add_line(edit self, line: [Text], line_number: Int) {
   var words = Words.new(line)
   mnemonic = words.next(:mnemonic, word => some("{word}"))
   match mnemonic {
+    "init" => @inits.add(edit words)
     "const" => {
       target = read_register(edit words)
       for part in expand_const(target, words.next(:value, syntax.value)) { @push(mnemonic, part) }
@@ -89,7 +95,7 @@ fn read_instruction(mnemonic: Str, edit words: Words) -> Instruction {
 
 fn read_register(edit words: Words) -> Register { words.next(:register, syntax.register) }
 
-pub fn Assembler.finish(self) -> List<u8> {
+pub fn Assembler.finish(self) -> Image {
   var bytes = List<u8>()
   for word in @code { bytes.put_be16(word) }
   for use in @label_uses {
@@ -97,5 +103,5 @@ pub fn Assembler.finish(self) -> List<u8> {
       else fail BadLine { line_number: use.line_number, mistake: :undefined_label(use.name) }
   }
 
-  bytes
+  Image { bytes, inits: @inits }
 }

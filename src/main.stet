@@ -4,6 +4,7 @@
 import cli
 import io
 import ./asm
+import ./assembler { Image }
 import ./delays { Delay, Delays, StageDelay }
 import ./emulator { Limit }
 import ./hex
@@ -61,15 +62,19 @@ table Exit      | code: u8 {
 }
 
 fn read_program(options: Options, overrides: Inits) -> Program {
+  image = read_image(options)
+  Program.load(image.bytes, overrides.applied_to(image.inits.applied_to(StartingValues {})))
+}
+
+fn read_image(options: Options) -> Image {
   input = io.reader_or_stdin(options.file.path())
-  start = overrides.applied_to(StartingValues {})
-  if options.asm { return Program.load(read_assembly(input), start) }
-  if options.hex { return Program.load(read_hex(input), start) }
+  if options.asm { return read_assembly(input) }
+  if options.hex { return Image { bytes: read_hex(input) } }
   bytes = input.read_all(max_bytes: program.max_bytes) catch io.Error { reason: :too_large, .. } {
     fail program.LoadError.too_long
   }
 
-  Program.load(bytes, start)
+  Image { bytes }
 }
 
 fn read_hex(take input: io.Reader) -> List<u8> {
@@ -78,7 +83,7 @@ fn read_hex(take input: io.Reader) -> List<u8> {
   parser.bytes
 }
 
-fn read_assembly(take input: io.Reader) -> List<u8> {
+fn read_assembly(take input: io.Reader) -> Image {
   var parser = asm.Parser.new()
   scan(input, (character, line_number) => parser.add(character, line_number))
   parser.finish()

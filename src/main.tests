@@ -353,3 +353,50 @@ test "assembly may have a byte-order mark, any line ends and a label at its end"
     expect run_assembly(text, "--show summary") == CommandResult { exit_code: 1, stdout }
   })
 }
+
+test "--init overrides the file for just what it names" with scenarios {
+  text = """
+    init [16] 5 3 9 -1
+    loop: load r3 [r1]
+          add r4 r4 r3
+          addi r1 1
+          addi r2 -1
+          jnz r2 loop
+          store r4 [r0]
+          halt
+    init r1 16
+    init r2 4
+
+    """
+  stdout = """
+    halted at 06, after 17 instructions
+    r1 = 19
+    r3 = 100
+    r4 = 105
+    [0] = 105
+    [16] = 5
+    [18] = 100
+    [19] = 4294967295
+    [255] = 255
+
+    self-timed  394 ns, with 4 stale instructions dropped
+    clocked     1,140 ns, in 30 cycles of 38 ns
+    speedup     2.89
+    additions   9, with a mean longest carry chain of 10.7 bits out of 32
+
+    """
+  with_tool(() => {
+    expect run_assembly(text, "--show summary --init [17]=0,100 --init r2=3 --init [255]=0xff")
+      == CommandResult { stdout }
+  })
+}
+
+test "bad inits are refused, and so is a file with nothing else" with scenarios {
+  with_tool(() => {
+    expect run_assembly("init [4] 1 2 3\nhalt\n\ninit [6] 3\n", "--init [6]=9")
+      == refusal("line 4: [6] is given a starting value twice")
+    expect run_assembly("halt\n", "--init [254]=1,2,3")
+      == refusal("--init: the value 3 would go past memory word 255 (see --help)")
+    expect run_assembly("start: init r1 1\n") == refusal("the program is empty")
+  })
+}
