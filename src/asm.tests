@@ -1,4 +1,5 @@
 import codec
+import ./assembly_model { modeled_assembly }
 import ./source { Scanner }
 
 const mark = "\u{FEFF}"
@@ -183,4 +184,80 @@ test "one line can fill memory with the longest numbers, even after 256 instruct
   }
 
   expect outcome("{text} 7 8") == "line 257: the value 7 would go past memory word 255"
+}
+
+// The rest of this file compares the assembler with a plain one.
+
+fn expect_modeled_answer(text: Str, piece_size: Size) {
+  model = modeled_assembly(text) catch wrong {
+    expect assemble(text, piece_size) fails BadLine(bad) and bad.line_number == wrong.number
+    return
+  }
+
+  image = assemble(text, piece_size)
+  expect image.bytes.chunks(2).map(word => Int(word.load_be16(0))) == model.words
+  for at in 0..16 + 256 {
+    given = image.inits.get(if at < 16 { :register(u8(at)) } else { :memory(u8(at - 16)) })
+    expect given.map(value => Int(value)) == model.places.get(at)
+  }
+}
+
+test "every short line is read as the plain assembler reads it" {
+  first = each("b: halt set append addi shr load store jz jnz illegal const init".words().list())
+  words = ["r1", "r15", "[r2]", "[254]", "-128", "10", "0xC8", "0300", "a", "a:", "halt", "#"]
+  var lines: List<Text> = [first]
+  for _ in 0..3 {
+    lines += lines.flat_map(line => words.map(word => "{line} {word}"))
+  }
+
+  for line in Set.of(lines) { expect_modeled_answer("a: halt\n{line}\n", 4096) }
+}
+
+// There are few names and places, so that they're often repeated.
+type Few = Int where 0 <= it < 8
+
+type Statement =
+  | blank
+  | printed(u16)
+  | jump(label: Few)
+  | constant(register: Few, i32)
+  | init_register(Few, u32)
+  | init_memory(from_end: Few, i32, u32)
+  | filler  // Two of these nearly fill the program.
+
+data Line { label: Few?, statement: Statement, has_comment: Bool, end: LineEnd }
+type Lines = List<Line> where it.size <= 10
+type PieceSize = Int where 1 <= it <= 9
+
+table LineEnd | spelling: Str {
+  lf          | "\n"
+  cr          | "\r"
+  cr_lf       | "\r\n"
+}
+
+table Statement.spelling(self) -> Text {
+  :blank                                => ""
+  :printed(word)                        => instruction.decode(word).assembly()
+  :jump(label)                          => "jnz,r1,_{label}"
+  :constant(register, value)            => "\tconst\tr{register}, {value}"
+  :init_register(register, value)       => "init r{register} 0x{value.hex(1)} "
+  :init_memory(from_end, first, second) => " init [{255 - from_end}] {first},{second}"
+  :filler                               => "const r9 -1\n".repeat(31) + "halt"
+}
+
+fn Line.spelling(self) -> Text {
+  label = @label.map(number => "_{number}:") else ""
+  comment = if @has_comment { "# x: halt" } else { "" }
+  "{label}{@statement.spelling()}{comment}{@end.spelling}"
+}
+
+test "any file is read as the plain assembler reads it" (lines: Lines, piece_size: PieceSize) {
+  start = each("", mark)
+  expect_modeled_answer(start + lines.map(line => line.spelling()).join(""), piece_size)
+
+  // With each label defined once, far more of the files are right.
+  var mended = "{start}"
+  for at, line in lines { mended.add(Line { ..line, label: Few.of(at) }.spelling()) }
+  for at in lines.size..8 { mended.add("\n _{at}:") }
+  expect_modeled_answer(mended, piece_size)
 }
