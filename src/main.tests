@@ -400,3 +400,23 @@ test "bad inits are refused, and so is a file with nothing else" with scenarios 
     expect run_assembly("start: init r1 1\n") == refusal("the program is empty")
   })
 }
+
+const sort_example: [u8] = embed "../examples/sort.asm"
+
+fn sorted_memory(options: Str) -> List<Text> {
+  ran = run_bytes(sort_example, "--asm --show summary {options}")
+  expect ran.exit_code == 0
+  ran.stdout.lines().filter(line => line.starts_with("[")).map(line => "{line}")
+}
+
+type Unsorted = List<u32> where 5 <= it.size <= 20
+
+test "the sorting example sorts its own data, or any other" (values: Unsorted) with scenarios {
+  in_order = values.sorted()
+  expected = List.filled_by(values.size, at => "[{at}] = {in_order[at]}")
+  options = "--init r1={values.size} --init [0]={values.map(value => "{value}").join(",")}"
+  with_tool(() => {
+    expect sorted_memory("") == ["[0] = 4", "[1] = 9", "[2] = 15", "[3] = 26", "[4] = 31"]
+    expect sorted_memory(options) == expected.filter(line => not line.ends_with(" = 0"))
+  })
+}
