@@ -1,6 +1,7 @@
 // Turns lines of assembly into a program's bytes and starting values.
 import ./inits { Inits }
 import ./instruction { Address, Instruction, Operation, Register, address_count }
+import ./state { Registers, evaluate }
 import ./syntax { BadLine, Mistake, Words }
 
 const max_labels = 1000
@@ -69,10 +70,31 @@ fn Assembler.push(edit self, mnemonic: Str, given: Instruction) {
 
 // Returns one set and the fewest appends that make the value.
 fn expand_const(target: Register, value: u32) -> List<Instruction> {
+  claim 1 <= result.size <= 4 and result[0] is :set(_, _)
+  claim every at in 1..result.size { result[at] is :append(_, _) }
+
+  // Whatever the registers held, the target gets the value, and no other changes.
+  claim every before: Registers {
+    every register: Register {
+      registers_after(result, before)[register]
+        == if register == target { value } else { before[register] }
+    }
+  }
+
+  // The value wouldn't fit in one byte fewer.
+  claim result.size == 1 or value >> (8 * (result.size - 1)) != 0
+
   bytes = value.be_bytes()
   first = bytes.find_where(byte => byte != 0) else (bytes.size - 1)
   [Instruction.set(target, bytes[first])]
     + bytes[first + 1..].map(byte => Instruction.append(target, byte))
+}
+
+spec fn registers_after(code: [Instruction], before: Registers) -> Registers {
+  last = code.last() else return before
+  var registers = registers_after(code[..code.size - 1], before)
+  if evaluate(last, registers).effect is :assign(target, value) { registers[target] = value }
+  registers
 }
 
 fn read_instruction(mnemonic: Str, edit words: Words) -> Instruction {

@@ -8,10 +8,11 @@ import ./assembler { Image }
 import ./delays { Delay, Delays, StageDelay }
 import ./emulator { Limit }
 import ./hex
-import ./inits { Inits }
+import ./inits { Inits, value_at }
 import ./program { Program, StartingValues }
 import ./report
 import ./source { Scanner }
+import ./syntax { Place }
 
 const standard = Delays {}
 
@@ -112,6 +113,18 @@ fn main() -> u8 {
   // It runs the program that was loaded.
   claim before emulator.run(given, _, _, _) {
     any Program.load(_, _) returned loaded { loaded == given }
+  }
+
+  // That's the file's bytes, whatever it was written in. Each register and word starts with its
+  // value from --init, or else from the file, or else with zero.
+  claim before Program.load(bytes, start) {
+    any read_image(_) returned image {
+      any Inits.from_options(_) returned overriding {
+        bytes == image.bytes and every place: Place {
+          value_at(start, place) == (overriding.get(place) else image.inits.get(place) else 0)
+        }
+      }
+    }
   }
 
   options = cli.read<Options>("unclocked") catch e { return cli.report(e) }
