@@ -36,10 +36,50 @@ Some things to try:
     tmp/unclocked --hex examples/fibonacci.hex --show summary --carry 0 --handshake 20   # the clock wins
     printf '\021\052\000\000' | tmp/unclocked -                          # raw bytes: set r1 42, halt
 
-The program is raw bytes, or with `--hex`, hex digits and `#` comments. Lines of hex may end in LF, CR LF or CR, and the file may begin with a UTF-8 byte-order mark. `--limit N` ends the run after N instructions, not counting stale ones. It's 1,000,000 by default, and may be from 1 to 10,000,000,000. The exit code is 0 for a halt, 1 for a fault, 2 for a bad program file or option, 3 at the limit and 4 if output was lost.
+The program is raw bytes, or hex digits with `--hex`, or assembly with `--asm`. Hex and assembly may be any size, and have `#` comments. Their lines may end in LF, CR LF or CR, and the file may begin with a UTF-8 byte-order mark. `--limit N` ends the run after N instructions, not counting stale ones. It's 1,000,000 by default, and may be from 1 to 10,000,000,000. The exit code is 0 for a halt, 1 for a fault, 2 for a bad program file or option, 3 at the limit and 4 if output was lost.
+
+## Assembly and starting values
+This is examples/sort.asm:
+
+```text
+# Sorts the first r1 words of memory, smallest first, by insertion.
+        init [0] 31 4 15 9 26
+        init r1 5
+
+next:   addi r2 1           # the first r2 words are in order
+        less r3 r2 r1
+        jz r3 done
+        load r4 [r2]        # the word to insert
+        or r5 r2 r2         # the gap that it leaves
+shift:  or r6 r5 r5
+        addi r6 -1
+        load r7 [r6]
+        less r3 r4 r7
+        jz r3 insert
+        store r7 [r5]       # a larger word moves up into the gap
+        or r5 r6 r6
+        jnz r5 shift
+insert: store r4 [r5]
+        jz r0 next          # r0 stays 0, so this always jumps
+done:   halt
+```
+
+    tmp/unclocked --asm examples/sort.asm --show summary                 # [0] to [4] end as 4, 9, 15, 26, 31
+    tmp/unclocked --asm examples/sort.asm --init '[0]=5,3,9' --init r1=3 # sorts other data
+
+A line has at most one instruction, `const` or `init`. Words are separated by spaces, tabs or commas. Case matters, except in hex digits. A number is decimal, perhaps with a minus, or hex after `0x`, and has at most 32 characters.
+
+- **Instructions** are written as a run's table prints them: `addi r1 -1`, `load r2 [r3]`, `jz r5 08`. The registers are `r0` to `r15`. `set` and `append` take 0 to 255, and `addi` takes -128 to 127. `illegal 0123` takes four hex digits that are an illegal word.
+- **Labels.** A line may begin with one, such as `loop:`. It names the next instruction's address, even if none follows, which after 256 instructions is 00. A name has 1 to 32 ASCII letters, digits or underscores, doesn't begin with a digit, and isn't exactly two hex digits, like `ad`. There may be 1,000, all different. A jump's target is a label, earlier or later, or exactly two hex digits.
+- **Values** are numbers from -2147483648 to 4294967295. Negative ones wrap, so -1 is 4294967295.
+- **`const r1 1071`** becomes one `set` and the fewest `append`s that make that value. Each is an ordinary instruction, with its own address, row and time.
+- **`init r1 1071`** gives a register its starting value, and **`init [16] 5 3 9`** does so for memory words 16, 17 and 18. It can't go past word 255. Wherever it's written, it applies before the run. It takes no address, row or time, and doesn't count toward the limit.
+- **`--init r1=1071`** and **`--init '[16]=5,3,9'`** do the same for raw, hex and assembly programs, with no spaces or empty values. The option may be repeated, and overrides the file for just the registers and words that it names. Giving one twice in the file, or twice on the command line, is a mistake.
+
+The first mistake in a file is reported, with its line. If there's no other, that's the first use of an undefined label. A file with no instructions is refused as empty.
 
 ## The machine
-There are 16 registers and 256 words of data memory, each of 32 bits and zero at first. Arithmetic is unsigned, and wraps. The program has a read-only memory of its own, for 256 instructions. Each is two bytes, with the high byte first, and the first to run is at 00.
+There are 16 registers and 256 words of data memory, each of 32 bits, and zero at first unless it's given a starting value. Arithmetic is unsigned, and wraps. The program has a read-only memory of its own, for 256 instructions. Each is two bytes, with the high byte first, and the first to run is at 00.
 
 | Hex | Instruction | What it does |
 |-|-|-|
@@ -73,7 +113,7 @@ Here d, a and b are registers. Any other word is a fault, and so is running past
 **The clocked equivalent** has the same stages, and each takes one cycle. A cycle has to fit the slowest of fetch, decode, execute with 32 carries, execute with a branch, and write with memory. Waiting for a register costs one cycle, a taken branch costs two, and handshakes cost nothing.
 
 ## What's proved, and what's tested
-Proved, for every program and all delays:
+Proved, for every program, all starting values and all delays:
 - Every run of the emulator gets to its end: the program stops, or exactly `--limit` instructions are completed. No run completes more than that. The machine never jams, stale instructions aren't dropped forever, and its times fit in 64 bits.
 - At the end, the registers, the memory and the reason for stopping are what running the instructions one at a time would give. So delays can't change the answer, and that's the one that the summary is given.
 - A stage keeps its work unchanged until the next stage has it, unless execute drops it for its color, or write completes it.
@@ -82,11 +122,16 @@ Proved, for every program and all delays:
 - From when execute accepts an addition to when it finishes is exactly the execute delay, plus the carry delay for each bit of the longest chain, as a bit-by-bit ripple would count it.
 - Each stage's other work, each acknowledgment and each branch's news also takes exactly its delay, and no time passes while a stage is allowed to start.
 - The delays and the limit are the ones that were read from the command line. Each instruction is loaded at its own address, and what's loaded is what runs.
+- Each register and memory word starts with the value that was read for it from `--init`, or else from the file, or else with zero. A second value for it from the same one of those is refused.
 - The machine makes one move at a time, and nothing else changes it.
 - The event queue never overwrites an event, and time never runs backward.
 - The clocked machine's cycle is just long enough, with these delays, for the slowest work of any stage and for execute with a branch.
 - However long a hex file is, the parser keeps at most 512 bytes of program.
-- When the parser has read a piece of hex with a CR or an LF in it, it's left in a comment only if a `#` came after them.
+- However long an assembly file is, at most 256 instructions, 256 uses of labels and 1,000 labels are kept. So are at most 258 words of the line that's being read, and 80 bytes of its next word.
+- After a piece of hex or assembly with a CR or an LF in it, reading is left in a comment only if a `#` came after them.
+- The instructions for a `const` are one `set` and the fewest `append`s. Whatever the registers held, they give the value to its register, and change no other.
+- A number is a value exactly if it's from -2147483648 to 4294967295, and a negative one wraps.
+- Decoding any word and encoding it again gives that word. Encoding any legal instruction and decoding it again gives that instruction.
 
 The proofs stop short of the text that's read and printed. That a run ends is proved with nothing being printed, so a reader that stalls can still hold it up. "One at a time" uses the emulator's own meaning for each instruction, and "allowed to start" uses the pipeline's own rule, so those two are only tested.
 
@@ -95,6 +140,8 @@ Only tested:
 - That a stage waits no longer than it has to, the order of events that are due together, and the clocked machine's count of cycles. They're compared with a separate model that has no events, on generated programs that halt, fault, run past the end or wrap around.
 - That the report is told of every move, and all that's printed. The table's rows, the summary and the event log are compared with that model, for generated programs, delays and limits. The layout is checked on examples, and that the columns line up, on generated delays of every size.
 - The bytes that are read from hex, and the line that a mistake is reported on. They're compared with a plain parser, for mixed line ends, for whole, partial and misplaced byte-order marks, and for text that comes in pieces.
-- Reading options, that the limit is 1,000,000 by default in every view, and the exit codes.
+- That what the table prints for a word assembles back to it, which is tried on all 65,536.
+- The bytes and starting values that are read from assembly, where its labels lead, and the line that a mistake is reported on. They're compared with a plain assembler, on short lines of all kinds, and on generated files that come in pieces. The limits and the messages are checked on examples. From there on, assembly is loaded and run just as raw bytes are.
+- Reading options, including `--init`, that the limit is 1,000,000 by default in every view, and the exit codes.
 
 That the clocked times and the summary's totals fit in 64 bits is checked as the program runs. The limits of 1,000,000 ns for a delay and 10,000,000,000 instructions for a run are there to keep all times within 64 bits.
