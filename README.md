@@ -64,8 +64,8 @@ insert: store r4 [r5]
 done:   halt
 ```
 
-    tmp/unclocked --asm examples/sort.asm --show summary                 # [0] to [4] end as 4, 9, 15, 26, 31
-    tmp/unclocked --asm examples/sort.asm --init '[0]=5,3,9' --init r1=3 # sorts other data
+    tmp/unclocked --asm examples/sort.asm --show summary    # [0] to [4] end as 4, 9, 15, 26, 31
+    tmp/unclocked --asm examples/sort.asm --init '[0]=5,3,9,1,8,2' --init r1=6    # sorts other data
 
 A line has at most one instruction, `const` or `init`. Words are separated by spaces, tabs or commas. Case matters, except in hex digits. A number is decimal, perhaps with a minus, or hex after `0x`, and has at most 32 characters.
 
@@ -122,7 +122,7 @@ Proved, for every program, all starting values and all delays:
 - From when execute accepts an addition to when it finishes is exactly the execute delay, plus the carry delay for each bit of the longest chain, as a bit-by-bit ripple would count it.
 - Each stage's other work, each acknowledgment and each branch's news also takes exactly its delay, and no time passes while a stage is allowed to start.
 - The delays and the limit are the ones that were read from the command line. Each instruction is loaded at its own address, and what's loaded is what runs.
-- Each register and memory word starts with the value that was read for it from `--init`, or else from the file, or else with zero. A second value for it from the same one of those is refused.
+- Each register and memory word starts with the value that was read for it from `--init`, or else from the file, or else with zero. Once a value is read, storing it fails exactly if that source has already given one.
 - The machine makes one move at a time, and nothing else changes it.
 - The event queue never overwrites an event, and time never runs backward.
 - The clocked machine's cycle is just long enough, with these delays, for the slowest work of any stage and for execute with a branch.
@@ -130,7 +130,7 @@ Proved, for every program, all starting values and all delays:
 - However long an assembly file is, at most 256 instructions, 256 uses of labels and 1,000 labels are kept. So are at most 258 words of the line that's being read, and 80 bytes of its next word.
 - After a piece of hex or assembly with a CR or an LF in it, reading is left in a comment only if a `#` came after them.
 - The instructions for a `const` are one `set` and the fewest `append`s. Whatever the registers held, they give the value to its register, and change no other.
-- A number is a value exactly if it's from -2147483648 to 4294967295, and a negative one wraps.
+- Once a number is read, it's a value exactly if it's from -2147483648 to 4294967295, and a negative one wraps.
 - Decoding any word and encoding it again gives that word. Encoding any legal instruction and decoding it again gives that instruction.
 
 The proofs stop short of the text that's read and printed. That a run ends is proved with nothing being printed, so a reader that stalls can still hold it up. "One at a time" uses the emulator's own meaning for each instruction, and "allowed to start" uses the pipeline's own rule, so those two are only tested.
