@@ -1,7 +1,7 @@
 # Notes
 
 ## Open questions
-None.
+- Should a stale fetch count for `--until`? The ticket ends the run "the first time that the instruction at TARGET is fetched", but fetch also runs on past a taken branch, as far as the delays let it. Counting that would break rules 1 and 4, and would end a loop on its first round if the target came just after it. So only a fetch on the program's own path counts, and a target that's only ever jumped over is never reached.
 
 ## Rules that must always hold
 1. Changing the delays never changes the answer. From any starting values, it's what running the instructions one at a time would give.
@@ -9,12 +9,14 @@ None.
 3. An addition's time follows its longest actual carry chain.
 4. An instruction fetched from an abandoned path never writes anything, and never stops the machine.
 5. The machine never jams, its fixed event queue never loses an event, and time never runs backward.
-6. Every run ends, when the program stops or at its limit.
+6. Every run ends, when the program stops, at its target or at its limit.
 7. A hex or assembly program runs the same, and a mistake in it gets the same line number, whichever kind of line end it was saved with, with or without a leading byte-order mark, and however a pipe splits it up.
 8. With no `--limit`, no run completes more than 1,000,000 instructions, in any view.
 9. An assembly program runs exactly as its bytes would from the same starting values, in every view.
 10. What the table prints for any of the 65,536 words assembles back to that word.
 11. Hex and assembly may be any size, and are read in constant memory.
+12. A run that reaches its `--until` target after N instructions prints, in every view, just what it would with `--limit N` and no `--until`, but for the word `target` in place of `limit`.
+13. A label and its address give the same run with `--until`.
 
 ## Other rules
 - The clocked equivalent's period fits the slowest thing that any stage can ever do, whether or not the program does it. It pays nothing for handshakes.
@@ -24,6 +26,9 @@ None.
 - The limit counts completed instructions and not stale ones, so that delays can't change the answer. There's no limit on emulated time.
 - A halt or a fault that's the last instruction within the limit ends the run as a halt or a fault.
 - At the limit, the run ends as the last instruction is completed. The next one may have been through execute, which the event log shows, but it gets no row and isn't counted. Stale ones count if they were dropped by then.
+- A run ends at its target in the same way. So the event log may show the target's instruction going through execute, or, after a slow branch, not yet fetched.
+- A halt or a fault at 00 that opens the run ends it as a halt or a fault, even with `--until 00`.
+- The argument after `--until` is always its target, even if it begins with a dash. If the option is repeated, only the last is read.
 - An illegal word waits for no register, even if it looks like a load or a store. No fault pays the memory delay.
 - A stale instruction takes execute's base delay, and doesn't wait for registers.
 - Events that are due together happen in this order: a branch's news, then write, execute, decode and fetch. So a fetch that starts just as the news arrives uses the new address. One that's under way finishes, with the old color.
