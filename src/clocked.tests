@@ -26,7 +26,7 @@ const lockstep = Delays {
 
 fn cycles_for(words: [u16]) -> Int {
   var clock = Clocked.new()
-  _ = emulator.run(program_of(words), Delays {}, 100, (running, move) => {
+  _ = emulator.run(program_of(words), Delays {}, 100, none, (running, move) => {
     if move == :finish(:write) { _ = clock.add(running.stages.latch(:write).work) }
   })
 
@@ -45,7 +45,7 @@ test "the clocked times are the self-timed machine's when it's in lockstep" (
   sketch: ProgramSketch,
 ) {
   var clock = Clocked.new(), times = [[0; 4]; 4]
-  _ = emulator.run(program_of(words_of(sketch)), lockstep, 60, (running, move) => match move {
+  _ = emulator.run(program_of(words_of(sketch)), lockstep, 60, none, (running, move) => match move {
     :start(stage) => if stage.previous() is some(sender) { times[Int(stage)] = times[Int(sender)] }
     :finish(stage) => {
       times[Int(stage)][Int(stage)] = running.now()
@@ -60,7 +60,7 @@ test "the clocked times are the self-timed machine's when it's in lockstep" (
 test "the clocked times are the model's" (sketch: ProgramSketch) {
   words = words_of(sketch)
   var clock = Clocked.new(), cycles = List<List<Int>>()
-  _ = emulator.run(program_of(words), Delays {}, 60, (running, move) => {
+  _ = emulator.run(program_of(words), Delays {}, 60, none, (running, move) => {
     if move == :finish(:write) {
       cycles.push(copy clock.add(running.stages.latch(:write).work)[..])
     }

@@ -5,10 +5,10 @@ part progress, timing_rules
 import ./adder { rippled_chain }
 import ./delays { Delays, max_delay }
 import ./event_queue { EventQueue, Source, Time }
-import ./instruction { Instruction }
+import ./instruction { Address, Instruction }
 import ./pipeline { Move, Pipeline, Stage }
 import ./program { Program }
-import ./state { Registers, state_after }
+import ./state { Registers, allowed_count, state_after }
 
 // A run can't be longer than this, or its times might not fit in 64 bits.
 pub const max_instructions = 10_000_000_000
@@ -30,21 +30,26 @@ table source_of(stage: Stage) -> Source {
   :write   => :write
 }
 
-// Runs the program until it stops or has completed `limit` instructions, and calls `observe` after
-// each move.
+// Runs the program until it stops, reaches the target or has completed `limit` instructions, and
+// calls `observe` after each move.
 pub fn run<E>(
   code: Program,
   timing: Delays,
   limit: Limit,
+  target: Address?,
   observe: fn(Emulator, Move) fails E,
 ) -> Emulator {
   // The answer doesn't depend on the delays.
-  claim if succeeds { result.stages.machine == state_after(code, limit) }
+  claim if succeeds {
+    result.stages.machine == state_after(code, allowed_count(code, limit, target))
+  }
 
-  // A program that doesn't stop is run for exactly `limit` instructions.
-  claim if succeeds and result.stages.machine.stop is none { result.stages.completed == limit }
+  // A program that doesn't stop is run for exactly `limit` instructions, or as far as its target.
+  claim if succeeds and result.stages.machine.stop is none {
+    result.stages.completed == allowed_count(code, limit, target)
+  }
 
-  // No run ever completes more than that, even one that stops or whose observer fails.
+  // No run ever completes more than its limit, even one that stops or whose observer fails.
   claim before tell(running, _, _) { running.stages.completed <= limit }
 
   // The observer sees the whole run: one move at a time from the start, and on to the result.
@@ -97,6 +102,10 @@ pub fn run<E>(
     move = running.step()
     proof stays_on_schedule(before, move, running)
     tell(running, move, observe)
+
+    // Only a completion can reach the target, and it would slow the run down to ask after each
+    // move.
+    if move == :finish(:write) and running.stages.has_reached(target) { break }
   }
 
   proof stays_stopped(code, running.stages.completed, limit)
@@ -105,12 +114,17 @@ pub fn run<E>(
 
 // Every run gets to its end, so stale instructions aren't dropped forever and no time overflows.
 // These claims can't go on `run`, whose observer may wait or fail. Only tests call this.
-pub fn run_unobserved(code: Program, timing: Delays, limit: Limit) -> Emulator {
+pub fn run_unobserved(
+  code: Program,
+  timing: Delays,
+  limit: Limit,
+  target: Address? = none,
+) -> Emulator {
   claim terminates
   claim never panics
-  claim result.stages.machine == state_after(code, limit)
+  claim result.stages.machine == state_after(code, allowed_count(code, limit, target))
 
-  run(code, timing, limit, (_, _) => {})
+  run(code, timing, limit, target, (_, _) => {})
 }
 
 // A claim can't name the calls of a parameter, so `observe` is only ever called through this. That

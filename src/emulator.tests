@@ -3,6 +3,7 @@ import ./samples {
   DelaySketch, ProgramSketch, StartSketch, delays_of, idle_opening, program_of, start_of,
   stopping_programs, uneven_delays, words_of,
 }
+import ./state { State }
 import ./timing_model { modeled_run }
 
 // The times at which each stage finished, from fetch to write.
@@ -10,7 +11,7 @@ type Finishes = List<List<Int>>
 
 fn finishes(words: [u16], timing: Delays, limit: Limit = 100) -> Finishes {
   var times = List.filled(4, List<Int>())
-  _ = run(program_of(words), timing, limit, (running, move) => {
+  _ = run(program_of(words), timing, limit, none, (running, move) => {
     if move is :finish(stage) { times[Int(stage)].push(running.now()) }
   })
 
@@ -35,6 +36,17 @@ test "a run that never halts ends at its limit" {
   ended = run_unobserved(program_of([0x3101, 0xE000]), Delays {}, 7)
   expect ended.stages.completed == 7 and ended.stages.machine.registers[1] == 4
   expect ended.stages.machine.stop is none
+}
+
+test "a target that's fetched from an abandoned path doesn't end the run" {
+  timing = each(uneven_delays())
+
+  // The halt at 03 is fetched each time round the loop, but only follows the last.
+  counted = run_unobserved(program_of([0x1105, 0x31FF, 0xF101, 0x0000]), timing, 100, 0x03).stages
+  expect counted.completed == 11 and counted.machine == State { next_address: 3 }
+
+  skipped = run_unobserved(program_of([0xE002, 0x1101, 0x0000]), timing, 100, 0x01).stages
+  expect skipped.machine == State { next_address: 2, stop: :halted }
 }
 
 test "any delays give the reference's answer" (sketch: ProgramSketch, delay_sketch: DelaySketch) {

@@ -54,12 +54,13 @@ fn Options.timing(self) -> Delays {
   }
 }
 
-table Exit      | code: u8 {
-  halted        | 0
-  fault         | 1
-  bad_input     | 2
-  reached_limit | 3
-  output_lost   | 4
+table Exit       | code: u8 {
+  halted         | 0
+  fault          | 1
+  bad_input      | 2
+  reached_limit  | 3
+  output_lost    | 4
+  reached_target | 5
 }
 
 fn read_program(options: Options, overrides: Inits) -> Program {
@@ -106,12 +107,12 @@ spec fn Options.asks_for(self, timing: Delays, limit: Limit) -> Bool {
 
 fn main() -> u8 {
   // The machine is given the delays and the limit that the command line asks for.
-  claim before emulator.run(_, timing, limit, _) {
+  claim before emulator.run(_, timing, limit, _, _) {
     any cli.read<Options>(_, _, _, _, _) returned asked { asked.asks_for(timing, limit) }
   }
 
   // It runs the program that was loaded.
-  claim before emulator.run(given, _, _, _) {
+  claim before emulator.run(given, _, _, _, _) {
     any Program.load(_, _) returned loaded { loaded == given }
   }
 
@@ -138,10 +139,11 @@ fn main() -> u8 {
 
   var exit = Exit.halted
   io.with_stdout(print => {
-    exit = match report.run(code, options.timing(), options.limit, options.show, print) {
-      some(:halted) => :halted
-      some(_) => :fault
-      none => :reached_limit
+    exit = match report.run(code, options.timing(), options.limit, none, options.show, print) {
+      :stopped(:halted) => :halted
+      :stopped(_) => :fault
+      :reached_target => :reached_target
+      :reached_limit => :reached_limit
     }
   }) catch e {
     return io.report(Exit.output_lost.code, "unclocked: output was lost: {e}")

@@ -61,7 +61,7 @@ test "each delay's option sets that delay" with scenarios {
   options =
     "--fetch 3 --decode 5 --execute 7 --write 11 --carry 13 --memory 17 --handshake 19 --branch 230"
   var expected = List<u8>()
-  _ = report.run(Program.load(sum_to_ten), timing, 100, :table, text => expected.extend(text))
+  _ = report.run(Program.load(sum_to_ten), timing, 100, none, :table, text => expected.extend(text))
   with_tool(() => {
     expect run_bytes(sum_to_ten, options).stdout.bytes == expected
   })

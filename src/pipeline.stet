@@ -89,6 +89,12 @@ pub fn Pipeline.latch(self, stage: Stage) -> Latch {
   }
 }
 
+// Whether the program has come to the target, with all that's ahead of it completed. Fetch can't
+// tell, since what it fetches may yet be abandoned by a branch, or be left behind a halt.
+pub fn Pipeline.has_reached(self, target: Address?) -> Bool {
+  target == some(@machine.next_address) and @completed > 0 and @machine.stop is none
+}
+
 pub inline fn Pipeline.allows(self, move: Move) -> Bool {
   @machine.stop is none and match move {
     :start(:fetch) => @fetch.phase == :empty

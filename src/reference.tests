@@ -61,3 +61,16 @@ pub fn reference_answer(
   for _ in 0..limit { reference_step(words, edit machine) }
   machine
 }
+
+// Returns how many instructions are run before the program first comes to the target, or none if it
+// stops or reaches the limit sooner.
+pub fn reference_arrival(words: [u16], limit: Int, target: u8, start: StartingValues) -> Int? {
+  var machine = State { registers: start.registers, memory: start.memory }
+  for count in 1..=limit {
+    reference_step(words, edit machine)
+    if machine.stop is not none { return none }
+    if machine.next_address == target { return count }
+  }
+
+  none
+}

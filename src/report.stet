@@ -4,13 +4,16 @@ import ./clocked { Clocked }
 import ./delays { Delays }
 import ./emulator { Emulator, Limit }
 import ./event_log { EventLog }
-import ./pipeline { Move }
+import ./instruction { Address }
+import ./pipeline { Move, Pipeline }
 import ./program { Program }
-import ./state { State, Stop, state_after }
+import ./state { State, Stop, allowed_count, arrives_after, state_after }
 import ./timetable { Timetable }
 
 // What's printed before the summary.
 pub type View = table | events | summary
+
+pub type Ending = stopped(Stop) | reached_target | reached_limit
 
 type Report {
   view: View,
@@ -23,17 +26,21 @@ type Report {
   chain_total: Int = 0,
 }
 
-// Returns why the machine stopped, or none if it reached the limit.
 pub fn run<E>(
   code: Program,
   timing: Delays,
   limit: Limit,
+  target: Address?,
   view: View,
   print: fn([u8]) fails E,
-) -> Stop? {
+) -> Ending {
   // The delays change neither the answer that's reported nor the reason for stopping.
-  claim before answer(machine, _) { machine == state_after(code, limit) }
-  claim if succeeds { result == state_after(code, limit).stop }
+  claim before answer(ending, machine, _) {
+    machine == state_after(code, allowed_count(code, limit, target))
+      and ending == right_ending(code, limit, target)
+  }
+
+  claim if succeeds { result == right_ending(code, limit, target) }
 
   // The clocked machine's times are worked out with the cycle that these delays need.
   claim before Timetable.new(cycle, _) { cycle == clocked.period(timing) }
@@ -52,7 +59,7 @@ pub fn run<E>(
     :summary => {}
   }
 
-  ended = emulator.run(code, timing, limit, (running, move) => {
+  ended = emulator.run(code, timing, limit, target, (running, move) => {
     report.observe(running, move, edit line)
     if not line.is_empty() {
       print(line)
@@ -60,11 +67,24 @@ pub fn run<E>(
     }
   })
 
+  ending = ending_of(ended.stages, target)
   if view != :summary { print("\n") }
-  print(answer(ended.stages.machine, ended.stages.completed))
+  print(answer(ending, ended.stages.machine, ended.stages.completed))
   print("\n")
   print(report.comparison(ended))
-  ended.stages.machine.stop
+  ending
+}
+
+fn ending_of(stages: Pipeline, target: Address?) -> Ending {
+  if stages.machine.stop is some(reason) { return :stopped(reason) }
+  if stages.has_reached(target) { :reached_target } else { :reached_limit }
+}
+
+// How the run would end if its instructions were run one at a time.
+spec fn right_ending(code: Program, limit: Limit, target: Address?) -> Ending {
+  count = allowed_count(code, limit, target)
+  if arrives_after(code, count, target) { return :reached_target }
+  if state_after(code, count).stop is some(reason) { :stopped(reason) } else { :reached_limit }
 }
 
 fn Report.observe(edit self, running: Emulator, move: Move, edit out: Text) {
@@ -90,10 +110,9 @@ fn Report.observe(edit self, running: Emulator, move: Move, edit out: Text) {
 fn Report.clocked_time(self) -> Int { @clock.cycles * @period }
 
 // Says how the run ended, and lists the registers and memory words that aren't zero.
-fn answer(machine: State, completed: Int) -> Text {
-  ending = if machine.stop is some(reason) { describe(reason) } else { "reached the limit" }
+fn answer(ending: Ending, machine: State, completed: Int) -> Text {
   count = completed.with_noun("instruction", "instructions")
-  var text = "{ending} at {machine.next_address.hex(2)}, after {count}\n"
+  var text = "{describe(ending)} at {machine.next_address.hex(2)}, after {count}\n"
   for register, value in machine.registers {
     if value != 0 { text.add("r{register} = {value}\n") }
   }
@@ -105,12 +124,14 @@ fn answer(machine: State, completed: Int) -> Text {
   text
 }
 
-fn describe(reason: Stop) -> Text {
-  match reason {
-    :halted => "halted"
-    :illegal_instruction => "fault: illegal instruction"
-    :past_the_end => "fault: ran past the end"
-    :bad_address(address) => "fault: no memory word {address}"
+fn describe(ending: Ending) -> Text {
+  match ending {
+    :stopped(:halted) => "halted"
+    :stopped(:illegal_instruction) => "fault: illegal instruction"
+    :stopped(:past_the_end) => "fault: ran past the end"
+    :stopped(:bad_address(address)) => "fault: no memory word {address}"
+    :reached_target => "reached the target"
+    :reached_limit => "reached the limit"
   }
 }
 

@@ -1,7 +1,7 @@
 import ./instruction { Instruction }
 import ./pipeline { Stage }
 import ./program { StartingValues }
-import ./reference { reference_step }
+import ./reference { reference_answer, reference_arrival, reference_step }
 import ./samples {
   DelayScales, DelaySketch, ProgramSketch, StartSketch, delays_at, delays_of, idle_opening,
   program_of, start_of, stopping_programs, uneven_delays, words_of,
@@ -14,9 +14,10 @@ fn printed(
   view: View,
   limit: Limit,
   start: StartingValues = StartingValues {},
+  target: u8? = none,
 ) -> Text {
   var bytes = List<u8>()
-  _ = run(program_of(words, start), timing, limit, view, text => bytes.extend(text))
+  _ = run(program_of(words, start), timing, limit, target, view, text => bytes.extend(text))
   bytes.utf8_lossy()
 }
 
@@ -60,7 +61,7 @@ type Enough {}
 // Cuts the run short, since a slow branch can have a million stale instructions after it.
 fn first_lines(words: [u16], timing: Delays, view: View, count: Limit) -> List<Text> {
   var lines = List<Text>()
-  _ = run(program_of(words), timing, count, view, text => {
+  _ = run(program_of(words), timing, count, none, view, text => {
     for line in text.utf8_lossy().lines() {
       if line.is_empty() or lines.size == count { fail Enough {} }
       lines.push(line)
@@ -368,4 +369,59 @@ test "times that are too wide for their columns stay apart" {
   timing = Delays { fetch: 1, decode: 1, execute: 1, write: 1, carry: 0, memory: 0, handshake }
 
   expect_modeled_report(List.filled(256, u16(0x3101)), timing, limit)
+}
+
+// A run that reaches its target is printed as if that were its limit, and any other as it would be
+// with no target.
+fn expect_target_acts_as_limit(
+  words: [u16],
+  timing: Delays,
+  limit: Limit,
+  target: u8,
+  start: StartingValues = StartingValues {},
+) {
+  arrival = reference_arrival(words, limit, target, start)
+  for view in View.all {
+    expected = if arrival is some(count) {
+      printed(words, timing, view, count, start).replace("reached the limit", "reached the target")
+    } else {
+      printed(words, timing, view, limit, start)
+    }
+
+    expect printed(words, timing, view, limit, start, target) == expected
+  }
+}
+
+test "any target is printed as a limit would be, in every view" (
+  sketch: ProgramSketch,
+  start_sketch: StartSketch,
+  delay_sketch: DelaySketch,
+  limit: ShortLimit,
+  choice: u8,
+) {
+  (words, start) = (words_of(sketch, opening: idle_opening), start_of(start_sketch))
+
+  // One target is on the program's path. The other is anywhere in it, or just past its end.
+  on_path = reference_answer(words, 1 + choice % limit, start).next_address
+  for target in [on_path, u8(Int(choice) % (words.size + 2))] {
+    expect_target_acts_as_limit(words, delays_of(delay_sketch), limit, target, start)
+  }
+}
+
+test "a target before, at or after each way to stop is printed as a limit would be" {
+  timing = each(uneven_delays())
+  for words in stopping_programs() {
+    for target in [u8(0x00), 0x01, 0x02, 0x03, 0x80] {
+      expect_target_acts_as_limit(words, timing, 10, target)
+    }
+  }
+}
+
+test "a target and a limit may each fall anywhere in a loop" {
+  timing = each(uneven_delays())
+  for target in 0..=4 {
+    for limit in 1..=4 {
+      expect_target_acts_as_limit([0x3101, 0xD110, 0xE000, 0xC210], timing, limit, u8(target))
+    }
+  }
 }

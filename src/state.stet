@@ -134,3 +134,17 @@ pub spec fn state_after(code: Program, count: Int) -> State {
 
   step(code, state_after(code, count - 1))
 }
+
+// After `count` instructions, the one at the target is next. The start of the run doesn't count.
+pub spec fn arrives_after(code: Program, count: Int, target: Address?) -> Bool {
+  machine = state_after(code, count)
+  count > 0 and machine.stop is none and target == some(machine.next_address)
+}
+
+// How many instructions a run may complete: those before it first arrives at the target, if that's
+// within the limit.
+pub spec fn allowed_count(code: Program, limit: Int, target: Address?) -> Int {
+  if target is none or limit <= 0 { return limit }
+  earlier = allowed_count(code, limit - 1, target)
+  if arrives_after(code, earlier, target) { earlier } else { limit }
+}
