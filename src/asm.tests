@@ -196,6 +196,8 @@ fn expect_modeled_answer(text: Str, piece_size: Size) {
 
   image = assemble(text, piece_size)
   expect image.bytes.chunks(2).map(word => Int(word.load_be16(0))) == model.words
+  expect image.labels.size == model.labels.size
+  for name, address in model.labels { expect image.address_of(:label(name)) == address }
   for at in 0..16 + 256 {
     given = image.inits.get(if at < 16 { :register(u8(at)) } else { :memory(u8(at - 16)) })
     expect given.map(value => Int(value)) == model.places.get(at)

@@ -2,12 +2,19 @@
 import ./inits { Inits }
 import ./instruction { Address, Instruction, Operation, Register, address_count }
 import ./state { Registers, evaluate }
-import ./syntax { BadLine, Mistake, Words }
+import ./syntax { BadLine, Mistake, Target, Words }
 
 const max_labels = 1000
 
-// What a program's file comes to. Only assembly has inits.
-pub data Image { bytes: List<u8>, inits: Inits = Inits.new() }
+// What a program's file comes to. Only assembly has inits and labels.
+pub data Image { bytes: List<u8>, inits: Inits = Inits.new(), labels: Map<Text, Address> = Map() }
+
+pub fn Image.address_of(self, target: Target) -> Address {
+  match target {
+    :address(address) => address
+    :label(name) => @labels.get(name) else fail Mistake.undefined_label(name)
+  }
+}
 
 pub type Assembler {
   code: List<u16> = [],
@@ -125,5 +132,5 @@ pub fn Assembler.finish(self) -> Image {
       else fail BadLine { line_number: use.line_number, mistake: :undefined_label(use.name) }
   }
 
-  Image { bytes, inits: @inits }
+  Image { bytes, inits: @inits, labels: @labels }
 }

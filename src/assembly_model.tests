@@ -2,7 +2,12 @@
 // up in lists of their spellings. It shares no code with the real one.
 
 // The places are numbered with the registers first, and then memory.
-pub data ModeledProgram { words: List<Int> = [], places: Map<Int, Int> = Map() }
+pub data ModeledProgram {
+  words: List<Int> = [],
+  places: Map<Int, Int> = Map(),
+  labels: Map<Text, Int> = Map(),
+}
+
 pub data WrongLine { number: Int }
 
 pub fn modeled_assembly(text: Str) -> ModeledProgram {
@@ -37,7 +42,7 @@ pub fn modeled_assembly(text: Str) -> ModeledProgram {
     model.words[address] += labels.get(name) else fail WrongLine { number }
   }
 
-  model
+  ModeledProgram { ..model, labels }
 }
 
 fn code_of(words: [Str]) -> List<Int>? {

@@ -9,10 +9,11 @@ import ./delays { Delay, Delays, StageDelay }
 import ./emulator { Limit }
 import ./hex
 import ./inits { Inits, value_at }
+import ./instruction { Address }
 import ./program { Program, StartingValues }
 import ./report
 import ./source { Scanner }
-import ./syntax { Place }
+import ./syntax { Mistake, Place, Target }
 
 const standard = Delays {}
 
@@ -27,6 +28,7 @@ data Options {
   init: List<(Text, Text)>,                // starting values, as in r1=1071 or '[16]=5,3,9'
   show: report.View = :table,              // what to print
   limit: Limit = default_limit,            // stop after this many instructions
+  until: cli.AnyText?,                     // stop before this two-digit hex address or --asm label
   fetch: StageDelay = standard.fetch,      // time to fetch an instruction
   decode: StageDelay = standard.decode,    // time to decode one
   execute: StageDelay = standard.execute,  // time to execute one, before any carries
@@ -38,7 +40,7 @@ data Options {
 } where not (asm and hex), "--asm can't be used with --hex"
 
 Options is cli.Cli {
-  file as "PROGRAM", init as "--init PLACE=VALUES", show as "--show"
+  file as "PROGRAM", init as "--init PLACE=VALUES", show as "--show", until as "--until TARGET"
 }
 
 fn Options.timing(self) -> Delays {
@@ -54,6 +56,13 @@ fn Options.timing(self) -> Delays {
   }
 }
 
+fn Options.target(self) -> Target? {
+  word = (try @until).text()
+  target = syntax.target(word) else fail Mistake.wrong_word(:target, word)
+  if target is :label(name) and not @asm { fail Mistake.label_without_asm(name) }
+  target
+}
+
 table Exit       | code: u8 {
   halted         | 0
   fault          | 1
@@ -63,9 +72,11 @@ table Exit       | code: u8 {
   reached_target | 5
 }
 
-fn read_program(options: Options, overrides: Inits) -> Program {
+// Returns the program, and the target's address in it. The program's own mistakes come first.
+fn read_program(options: Options, overrides: Inits, target: Target?) -> (Program, Address?) {
   image = read_image(options)
-  Program.load(image.bytes, overrides.applied_to(image.inits.applied_to(StartingValues {})))
+  code = Program.load(image.bytes, overrides.applied_to(image.inits.applied_to(StartingValues {})))
+  (code, target.map(named => image.address_of(named)))
 }
 
 fn read_image(options: Options) -> Image {
@@ -105,6 +116,10 @@ spec fn Options.asks_for(self, timing: Delays, limit: Limit) -> Bool {
     and (timing.handshake, timing.branch) == (@handshake, @branch)
 }
 
+fn refuse_target(mistake: Mistake) -> u8 {
+  cli.report(cli.invalid("unclocked", "--until: {mistake}"))
+}
+
 fn main() -> u8 {
   // The machine is given the delays and the limit that the command line asks for.
   claim before emulator.run(_, timing, limit, _, _) {
@@ -133,13 +148,16 @@ fn main() -> u8 {
     return cli.report(cli.invalid("unclocked", "--init: {e}"))
   }
 
-  code = read_program(options, overrides) catch e {
+  target = options.target() catch e { return refuse_target(e) }
+  (code, until) = read_program(options, overrides, target) catch e {
+    // A mistake in the file comes as a BadLine, so this one is the target's.
+    if e is Mistake(mistake) { return refuse_target(mistake) }
     return io.report(Exit.bad_input.code, "unclocked: {e}")
   }
 
   var exit = Exit.halted
   io.with_stdout(print => {
-    exit = match report.run(code, options.timing(), options.limit, none, options.show, print) {
+    exit = match report.run(code, options.timing(), options.limit, until, options.show, print) {
       :stopped(:halted) => :halted
       :stopped(_) => :fault
       :reached_target => :reached_target

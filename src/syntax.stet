@@ -1,4 +1,4 @@
-// Reads the words of a line of assembly, or of an --init option, and says what's wrong with them.
+// Reads the words of a line of assembly, or of an option, and says what's wrong with them.
 import ./instruction { Address, Register }
 
 const max_number_size = 32
@@ -26,6 +26,7 @@ pub type Mistake =
   | bad_label(Text)
   | repeated_label(Text)
   | undefined_label(Text)
+  | label_without_asm(Text)
   | too_many_labels(Text)
   | given_twice(Place)
   | past_memory(word: Text)
@@ -42,6 +43,7 @@ pub Mistake is Shown {
       :bad_label(name) => "the label {name} must be 1 to {max_name_size} ASCII letters, digits or underscores, and can't begin with a digit or be two hex digits"
       :repeated_label(name) => "the label {name} is defined twice"
       :undefined_label(name) => "the label {name} isn't defined"
+      :label_without_asm(name) => "the label {name} can only be used with --asm"
       :too_many_labels(name) => "with {name}, the program has more than 1,000 labels"
       :given_twice(:register(register)) => "r{register} is given a starting value twice"
       :given_twice(:memory(address)) => "[{address}] is given a starting value twice"
