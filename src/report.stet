@@ -60,6 +60,8 @@ pub fn run<E>(
   }
 
   ended = emulator.run(code, timing, limit, target, (running, move) => {
+    // The summary only counts what's written or dropped, and is faster for skipping the rest here.
+    if view == :summary and move is not :start(:write) | :finish(:execute) { return }
     report.observe(running, move, edit line)
     if not line.is_empty() {
       print(line)
