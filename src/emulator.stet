@@ -8,7 +8,7 @@ import ./event_queue { EventQueue, Source, Time }
 import ./instruction { Address, Instruction }
 import ./pipeline { Move, Pipeline, Stage }
 import ./program { Program }
-import ./state { Registers, allowed_count, state_after }
+import ./state { Registers, allowed_count, arrives_after, state_after }
 
 // A run can't be longer than this, or its times might not fit in 64 bits.
 pub const max_instructions = 10_000_000_000
@@ -52,6 +52,16 @@ pub fn run<E>(
   // No run ever completes more than its limit, even one that stops or whose observer fails.
   claim before tell(running, _, _) { running.stages.completed <= limit }
 
+  // The instruction at the target is never carried out, unless it opens the run.
+  claim before tell(running, move, _) {
+    if move == :finish(:write) and running.stages.completed > 1 {
+      target != some(running.stages.latch(:write).work.address)
+    }
+  }
+
+  // The run ends just as its last instruction is completed, whatever ends it.
+  claim if succeeds { last tell(_, move, _) returned _ and move == :finish(:write) }
+
   // The observer sees the whole run: one move at a time from the start, and on to the result.
   claim before tell(running, move, _) {
     if tell called {
@@ -83,6 +93,12 @@ pub fn run<E>(
   while running.stages.machine.stop is none and running.stages.completed < limit {
     invariant running.stages.code == code and running.stages.completed <= limit
     invariant running.delays == timing
+    invariant allowed_count(code, running.stages.completed, target) == running.stages.completed
+    invariant not running.stages.has_reached(target)
+    invariant if running.stages.machine.stop is not none or running.stages.completed == limit {
+      last tell(_, move, _) returned _ and move == :finish(:write)
+    }
+
     invariant if tell called {
       last tell(previous, _, _) returned _ and previous == running
     } else {
@@ -109,6 +125,7 @@ pub fn run<E>(
   }
 
   proof stays_stopped(code, running.stages.completed, limit)
+  proof later_limits_agree(code, running.stages.completed, limit, target)
   running
 }
 
@@ -148,6 +165,18 @@ proof fn stays_stopped(code: Program, count: Int, later: Int) {
   }
 
   if count < later { stays_stopped(code, count, later - 1) }
+}
+
+// Once a run has stopped or arrived, a higher limit can't make it arrive anywhere later.
+proof fn later_limits_agree(code: Program, count: Int, later: Int, target: Address?) {
+  require 0 <= count <= later and allowed_count(code, count, target) == count
+  claim if arrives_after(code, count, target) { allowed_count(code, later, target) == count }
+  claim if state_after(code, count).stop is not none { allowed_count(code, later, target) == later }
+
+  if count < later {
+    later_limits_agree(code, count, later - 1, target)
+    stays_stopped(code, count, later - 1)
+  }
 }
 
 // Until the machine stops, some stage can start or some event is due.

@@ -131,8 +131,21 @@ fn main() -> u8 {
     any Program.load(_, _) returned loaded { loaded == given }
   }
 
-  // That's the file's bytes, whatever it was written in. Each register and word starts with its
-  // value from --init, or else from the file, or else with zero.
+  // Its target is the address that was read, or the one that the file gives that label.
+  claim before emulator.run(_, _, _, given, _) {
+    any Options.target(_) returned asked {
+      any read_image(_) returned image {
+        given == match asked {
+          none => none
+          some(:address(address)) => some(address)
+          some(:label(name)) => image.labels.get(name)
+        } and (given is none) == (asked is none)
+      }
+    }
+  }
+
+  // The program is the file's bytes, whatever it was written in. Each register and word starts with
+  // its value from --init, or else from the file, or else with zero.
   claim before Program.load(bytes, start) {
     any read_image(_) returned image {
       any Inits.from_options(_) returned overriding {
