@@ -12,11 +12,16 @@ set -eu
   seq -f 'jz r0 _%031g' 255
   seq -f '_%031g:' 1000
   echo halt
-} | exits_with 0 "$PROGRAM" --asm - --init "[1]=$(seq -s , 1001 1255)"
+} > largest.asm
+cat largest.asm | exits_with 0 "$PROGRAM" --asm - --init "[1]=$(seq -s , 1001 1255)"
 has_line 'halted at ff, after 256 instructions'
 has_line 'r15 = 4294967295'
 has_line '[0] = 1'
 has_line '[255] = 1255'
+
+# The last of its labels can be the target.
+exits_with 5 "$PROGRAM" --asm largest.asm --until "$(printf '_%031d' 1000)"
+has_line 'reached the target at ff, after 255 instructions'
 
 # Endless input is refused as soon as it can't be a program.
 is_refused() {

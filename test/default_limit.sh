@@ -51,3 +51,11 @@ clocked     95,000,114 ns, in 2,500,003 cycles of 38 ns
 speedup     3.11
 additions   499,999, with a mean longest carry chain of 15.0 bits out of 32
 END
+
+# Its halt is then a target that's too far off for the default limit.
+exits_with 3 "$PROGRAM" --hex longer.hex --show summary --until 05
+has_line 'reached the limit at 04, after 1,000,000 instructions'
+exits_with 3 "$PROGRAM" --hex longer.hex --show summary --limit 1000001
+sed 's/the limit/the target/' out > at_target
+exits_with 5 "$PROGRAM" --hex longer.hex --show summary --until 05 --limit 10000000000
+diff at_target out

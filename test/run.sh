@@ -23,6 +23,13 @@ printf 'halted at 05, after 3 instructions\nr1 = 7\n\n' > expected
 head -n 3 out | diff expected -
 has_line 'self-timed  1,000,008 ns, with 1,000,002 stale instructions dropped'
 
+# Every address is among them, and none of those fetches reaches a target.
+for target in 00 02 ff; do
+  exits_with 0 "$PROGRAM" --hex stale.hex --show summary --until $target \
+    --fetch 1 --decode 1 --execute 1 --write 1 --handshake 0 --branch 1000000
+  head -n 3 out | diff expected -
+done
+
 # Endless input is refused as soon as it can't be a program.
 exits_with 2 "$PROGRAM" /dev/zero
 grep -qF 'more than 256 instructions' err
