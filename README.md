@@ -36,7 +36,7 @@ Some things to try:
     tmp/unclocked --hex examples/fibonacci.hex --show summary --carry 0 --handshake 20   # the clock wins
     printf '\021\052\000\000' | tmp/unclocked -                          # raw bytes: set r1 42, halt
 
-The program is raw bytes, or hex digits with `--hex`, or assembly with `--asm`. Hex and assembly may be any size, and have `#` comments. Their lines may end in LF, CR LF or CR, and the file may begin with a UTF-8 byte-order mark. `--limit N` ends the run after N instructions, not counting stale ones. It's 1,000,000 by default, and may be from 1 to 10,000,000,000. The exit code is 0 for a halt, 1 for a fault, 2 for a bad program file or option, 3 at the limit and 4 if output was lost.
+The program is raw bytes, or hex digits with `--hex`, or assembly with `--asm`. Hex and assembly may be any size, and have `#` comments. Their lines may end in LF, CR LF or CR, and the file may begin with a UTF-8 byte-order mark. `--limit N` ends the run after N instructions, not counting stale ones. It's 1,000,000 by default, and may be from 1 to 10,000,000,000. The exit code is 0 for a halt, 1 for a fault, 2 for a bad program file or option, 3 at the limit, 4 if output was lost and 5 at the target of `--until`.
 
 ## Assembly and starting values
 This is examples/sort.asm:
@@ -78,6 +78,18 @@ A line has at most one instruction, `const` or `init`. Words are separated by sp
 
 The first mistake in a file is reported, with its line. If there's no other, that's the first use of an undefined label. A file with no instructions is refused as empty.
 
+## Ending a run at a chosen instruction
+`--until TARGET` times the first part of a program, and shows the registers and memory at that point. TARGET is exactly two hex digits, or with `--asm`, one of the file's labels. This runs the sort until it has made room for its first word:
+
+    tmp/unclocked --asm examples/sort.asm --show summary --until insert    # or --until 0d
+
+The summary begins `reached the target at 0d, after 13 instructions`, and the exit code is 5. All else is printed just as it would be with `--limit 13`.
+
+- The run ends the first time that the program comes to TARGET, as the last instruction ahead of it is completed. The one at TARGET isn't carried out, even if it's a halt, is illegal or is past the program's end.
+- The fetch that opens the run doesn't count, so `--until 00` waits for the program to come back. Nor does a stale fetch, so a target just after a loop is reached when the loop ends, whatever the delays.
+- A halt, a fault or the limit that comes sooner ends the run as usual. If the last instruction ahead of TARGET is also the last that the limit allows, the run has reached the target.
+- A badly written TARGET, or a label without `--asm`, is refused before the program is read. A label that the file doesn't define is refused if the program has no mistake. Each exits with 2.
+
 ## The machine
 There are 16 registers and 256 words of data memory, each of 32 bits, and zero at first unless it's given a starting value. Arithmetic is unsigned, and wraps. The program has a read-only memory of its own, for 256 instructions. Each is two bytes, with the high byte first, and the first to run is at 00.
 
@@ -114,14 +126,15 @@ Here d, a and b are registers. Any other word is a fault, and so is running past
 
 ## What's proved, and what's tested
 Proved, for every program, all starting values and all delays:
-- Every run of the emulator gets to its end: the program stops, or exactly `--limit` instructions are completed. No run completes more than that. The machine never jams, stale instructions aren't dropped forever, and its times fit in 64 bits.
+- Every run of the emulator gets to its end: the program stops, or first comes to its target, or exactly `--limit` instructions are completed. No run completes more than the limit. The machine never jams, stale instructions aren't dropped forever, and its times fit in 64 bits.
 - At the end, the registers, the memory and the reason for stopping are what running the instructions one at a time would give. So delays can't change the answer, and that's the one that the summary is given.
+- A run is said to have reached its target exactly if running the instructions one at a time comes to it within the limit, so no stale fetch counts. The instruction there is never completed, unless it opens the run. Every run ends just as its last instruction is completed.
 - A stage keeps its work unchanged until the next stage has it, unless execute drops it for its color, or write completes it.
 - Only the instruction that the program runs next ever writes anything or stops the machine. One from an abandoned path never does.
 - Execute changes color exactly when it finishes a taken branch, and fetch exactly when the news gets there. Until then, fetch goes straight on.
 - From when execute accepts an addition to when it finishes is exactly the execute delay, plus the carry delay for each bit of the longest chain, as a bit-by-bit ripple would count it.
 - Each stage's other work, each acknowledgment and each branch's news also takes exactly its delay, and no time passes while a stage is allowed to start.
-- The delays and the limit are the ones that were read from the command line. Each instruction is loaded at its own address, and what's loaded is what runs.
+- The delays and the limit are the ones that were read from the command line. The target is the address that was read, or the one that the assembler gave its label. Each instruction is loaded at its own address, and what's loaded is what runs.
 - Each register and memory word starts with the value that was read for it from `--init`, or else from the file, or else with zero. Once a value is read, storing it fails exactly if that source has already given one.
 - The machine makes one move at a time, and nothing else changes it.
 - The event queue never overwrites an event, and time never runs backward.
@@ -139,9 +152,10 @@ Only tested:
 - What each instruction means. All 65,536 words are compared with a separate interpreter, and so are generated programs.
 - That a stage waits no longer than it has to, the order of events that are due together, and the clocked machine's count of cycles. They're compared with a separate model that has no events, on generated programs that halt, fault, run past the end or wrap around.
 - That the report is told of every move, and all that's printed. The table's rows, the summary and the event log are compared with that model, for generated programs, delays and limits. The layout is checked on examples, and that the columns line up, on generated delays of every size.
+- That a run that reaches its target prints what that `--limit` would, and that any other prints what it would with no target. They're compared in every view, for generated programs, starting values, delays, limits and targets. That a label and its address print the same is checked on examples.
 - The bytes that are read from hex, and the line that a mistake is reported on. They're compared with a plain parser, for mixed line ends, for whole, partial and misplaced byte-order marks, and for text that comes in pieces.
 - That what the table prints for a word assembles back to it, which is tried on all 65,536.
 - The bytes and starting values that are read from assembly, where its labels lead, and the line that a mistake is reported on. They're compared with a plain assembler, on short lines of all kinds, and on generated files that come in pieces. The limits and the messages are checked on examples. From there on, assembly is loaded and run just as raw bytes are.
-- Reading options, including `--init`, that the limit is 1,000,000 by default in every view, and the exit codes.
+- Reading options, including `--init` and `--until`, that the limit is 1,000,000 by default in every view, and the exit codes.
 
 That the clocked times and the summary's totals fit in 64 bits is checked as the program runs. The limits of 1,000,000 ns for a delay and 10,000,000,000 instructions for a run are there to keep all times within 64 bits.

@@ -614,3 +614,10 @@ test "an undefined target is refused only if the program has no mistake" with sc
     expect run_assembly("start:", "--until done") == refusal("the program is empty")
   })
 }
+
+test "the sorting example can be ended where README.md says" with scenarios {
+  with_tool(() => {
+    expect ending(sort_example, "--asm --until {each("insert", "0d")}")
+      == (5, "reached the target at 0d, after 13 instructions")
+  })
+}
