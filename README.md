@@ -125,33 +125,46 @@ Here d, a and b are registers. Any other word is a fault, and so is running past
 **The clocked equivalent** has the same stages, and each takes one cycle. A cycle has to fit the slowest of fetch, decode, execute with 32 carries, execute with a branch, and write with memory. Waiting for a register costs one cycle, a taken branch costs two, and handshakes cost nothing.
 
 ## What's proved, and what's tested
-Proved, for every program, all starting values and all delays:
-- Every run of the emulator gets to its end: the program stops, or first comes to its target, or exactly `--limit` instructions are completed. No run completes more than the limit. The machine never jams, stale instructions aren't dropped forever, and its times fit in 64 bits.
-- At the end, the registers, the memory and the reason for stopping are what running the instructions one at a time would give. So delays can't change the answer, and that's the one that the summary is given.
-- A run is said to have reached its target exactly if running the instructions one at a time comes to it within the limit, so no stale fetch counts. The instruction there is never completed, unless it opens the run. Every run ends just as its last instruction is completed.
-- A stage keeps its work unchanged until the next stage has it, unless execute drops it for its color, or write completes it.
-- Only the instruction that the program runs next ever writes anything or stops the machine. One from an abandoned path never does.
-- Execute changes color exactly when it finishes a taken branch, and fetch exactly when the news gets there. Until then, fetch goes straight on.
-- From when execute accepts an addition to when it finishes is exactly the execute delay, plus the carry delay for each bit of the longest chain, as a bit-by-bit ripple would count it.
-- Each stage's other work, each acknowledgment and each branch's news also takes exactly its delay, and no time passes while a stage is allowed to start.
-- The delays and the limit are the ones that were read from the command line. The target is the address that was read, or the one that the assembler gave its label. Each instruction is loaded at its own address, and what's loaded is what runs.
-- Each register and memory word starts with the value that was read for it from `--init`, or else from the file, or else with zero. Once a value is read, storing it fails exactly if that source has already given one.
-- The machine makes one move at a time, and nothing else changes it.
-- The event queue never overwrites an event, and time never runs backward.
-- The clocked machine's cycle is just long enough, with these delays, for the slowest work of any stage and for execute with a branch.
-- However long a hex file is, the parser keeps at most 512 bytes of program.
-- However long an assembly file is, at most 256 instructions, 256 uses of labels and 1,000 labels are kept. So are at most 258 words of the line that's being read, and 80 bytes of its next word.
-- After a piece of hex or assembly with a CR or an LF in it, reading is left in a comment only if a `#` came after them.
-- The instructions for a `const` are one `set` and the fewest `append`s. Whatever the registers held, they give the value to its register, and change no other.
-- Once a number is read, it's a value exactly if it's from -2147483648 to 4294967295, and a negative one wraps.
-- Decoding any word and encoding it again gives that word. Encoding any legal instruction and decoding it again gives that instruction.
+These rules are proved for every program, all starting values and all delays.
 
-The proofs stop short of the text that's read and printed. That a run ends is proved with nothing being printed, so a reader that stalls can still hold it up. "One at a time" uses the emulator's own meaning for each instruction, and "allowed to start" uses the pipeline's own rule, so those two are only tested.
+**The answer**
+- The registers, the memory and the reason for stopping are what running the instructions one at a time would give. So delays can't change the answer.
+- Only the instruction that the program runs next ever writes anything or stops the machine. One from an abandoned path never does.
+- Each instruction is loaded at its own address, and what's loaded is what runs. The run uses the delays, the limit and the target that were read from the command line.
+- Each register and memory word starts with its value from `--init`, or else from the file, or else with zero.
+
+**How a run ends**
+- Every run ends: the program stops, or first comes to its target, or completes exactly `--limit` instructions. It never completes more.
+- The machine never jams, and doesn't drop stale instructions forever.
+- A run reaches its target exactly if running the instructions one at a time comes to it within the limit, so no stale fetch counts. The instruction there is never completed, unless it opens the run.
+- A run's time ends just as its last instruction is completed.
+
+**Handshakes, colors and time**
+- A stage keeps its work unchanged until the next stage has it, unless execute drops it for its color, or write completes it.
+- Execute changes color exactly when it finishes a taken branch, and fetch exactly when the news gets there. Until then, fetch goes straight on.
+- Execute's work on an `add`, `addi`, `sub` or `less` takes exactly the execute delay, plus the carry delay for each bit of the longest carry chain.
+- All other work, each acknowledgment and each branch's news also takes exactly its delay. A stage starts as soon as it's allowed to.
+- The machine changes only when a stage starts, finishes or is acknowledged, or a branch's news arrives, and these happen one at a time.
+- The event queue never overwrites an event, and self-timed time never runs backward or overflows.
+- The clocked machine's cycle is just long enough for the slowest work of any stage, and for execute with a branch.
+
+**Hex and assembly**
+- A `const` becomes one `set` and the fewest `append`s. They give the value to its register, and change no other.
+- A number is a value exactly if it's from -2147483648 to 4294967295, and a negative one wraps.
+- Turning any word into an instruction and back gives that word, and turning any legal instruction into a word and back gives that instruction.
+- A starting value that's given twice is refused. The check is proved, but that every value goes through it is only tested.
+- A comment ends with its line. Text is read in pieces, and this is proved only where a piece ends. Within a piece, it's only tested.
+- However long a file is, at most 512 bytes of program, 1,000 labels and 256 uses of labels are kept. Of the assembly line that's being read, at most 258 words are kept, and 80 bytes of the next. The total memory that's used is neither proved nor tested.
+
+Where the proofs stop:
+- They don't cover reading or printing text. They take the options, numbers, labels and instructions as they were read, and follow them as far as the answer that's handed to the summary.
+- "One at a time" uses the emulator's own meaning for each instruction, and "allowed to" uses its own rule for when a stage may start. That those match this page is only tested.
+- A run that ends may not end soon. Stale instructions don't count toward the limit, so with a very slow `--branch`, an endless loop can take an hour or more. A run also waits for whatever is reading its output.
 
 Only tested:
 - What each instruction means. All 65,536 words are compared with a separate interpreter, and so are generated programs.
 - That a stage waits no longer than it has to, the order of events that are due together, and the clocked machine's count of cycles. They're compared with a separate model that has no events, on generated programs that halt, fault, run past the end or wrap around.
-- That the report is told of every move, and all that's printed. The table's rows, the summary and the event log are compared with that model, for generated programs, delays and limits. The layout is checked on examples, and that the columns line up, on generated delays of every size.
+- All that's printed, and that no row or event is left out. The table's rows, the summary and the event log are compared with that model, for generated programs, delays and limits. The layout is checked on examples, and that the columns line up, on generated delays of every size.
 - That a run that reaches its target prints what that `--limit` would, and that any other prints what it would with no target. They're compared in every view, for generated programs, starting values, delays, limits and targets. That a label and its address print the same is checked on examples.
 - The bytes that are read from hex, and the line that a mistake is reported on. They're compared with a plain parser, for mixed line ends, for whole, partial and misplaced byte-order marks, and for text that comes in pieces.
 - That what the table prints for a word assembles back to it, which is tried on all 65,536.
