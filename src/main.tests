@@ -621,3 +621,33 @@ test "the sorting example can be ended where README.md says" with scenarios {
       == (5, "reached the target at 0d, after 13 instructions")
   })
 }
+
+const text_hint = "unclocked: this looks like text, so you may have meant --hex or --asm\n"
+
+test "hex that's run without --hex gets a hint" with scenarios {
+  stdout = """
+    fault: ran past the end at 05, after 6 instructions
+    r0 = 106
+    r1 = 49
+    r2 = 97
+
+    self-timed  90 ns, with 0 stale instructions dropped
+    clocked     418 ns, in 11 cycles of 38 ns
+    speedup     4.64
+    additions   4, with a mean longest carry chain of 0.3 bits out of 32
+
+    """
+  with_tool(() => {
+    expect run_command("- --show summary", input: "112a 0000\n")
+      == CommandResult { exit_code: 1, stdout, stderr: text_hint }
+  })
+}
+
+test "assembly that's refused without --asm gets a hint, after its message" with scenarios {
+  text = "# Zählt bis sechzig\r\n{"\taddi r1 1\r\n".repeat(60)}\thalt\r\n"
+  stderr = "unclocked: the program has more than 256 instructions\n{text_hint}"
+  with_tool(() => {
+    expect run_command("- --show summary", input: text) == CommandResult { exit_code: 2, stderr }
+    expect run_bytes(sort_example) == CommandResult { exit_code: 2, stderr }
+  })
+}
