@@ -1,4 +1,5 @@
 // These tests run the real main on a simulated machine.
+import codec
 import server/scenarios { CommandResult, run_command, start_command, write_file }
 
 fn with_tool(scene: fn()) { scenarios.run(main, autostart: false, scene) }
@@ -649,5 +650,49 @@ test "assembly that's refused without --asm gets a hint, after its message" with
   with_tool(() => {
     expect run_command("- --show summary", input: text) == CommandResult { exit_code: 2, stderr }
     expect run_bytes(sort_example) == CommandResult { exit_code: 2, stderr }
+  })
+}
+
+// The same bytes in hex never get the hint, so they show what all else should be.
+fn expect_hint_only_for_text(bytes: [u8], options: Str) {
+  controls = bytes.first_items(512).filter(byte => byte < 32)
+  is_text = bytes.size > 0 and controls.all(byte => "\t\n\r".bytes.has(byte))
+  in_hex = run_command("- --hex {options}", input: codec.hex(bytes))
+  expect not in_hex.stderr.contains(text_hint)
+  expect run_bytes(bytes, options)
+    == CommandResult { ..in_hex, stderr: in_hex.stderr + if is_text { text_hint } else { "" } }
+}
+
+type TextByte = u8 where it >= 32
+type Phrase = List<TextByte> where it.size <= 12
+type Stray = u8 where it <= 32
+
+test "any raw program gets the hint exactly if it's text, and nothing else changes" (
+  phrase: Phrase,
+  stray: Stray?,
+  position: u16,
+  view: report.View,
+  target: u8,
+) with scenarios {
+  with_tool(() => {
+    for size in [phrase.size, 511, 512, 513, 600] {
+      var bytes: List<u8> = List.filled_by(size, at => u8(phrase.get(at % 12) else '1'))
+      if stray is some(byte) and size > 0 { bytes[position % size] = byte }
+      expect_hint_only_for_text(
+        bytes,
+        "--show {view.name} --limit 20 --until {(target % 32).hex(2)}",
+      )
+    }
+  })
+}
+
+test "each byte counts for or against text, but only among the first 512" with scenarios {
+  (at, size) = each((0, 1), (0, 2), (511, 512), (511, 513), (512, 513))
+  with_tool(() => {
+    for byte in 0..256 {
+      var bytes = List.filled(size, u8('1'))
+      bytes[at] = u8(byte)
+      expect_hint_only_for_text(bytes, "--show summary --limit 5")
+    }
   })
 }
