@@ -17,6 +17,7 @@
 11. Hex and assembly may be any size, and are read in constant memory.
 12. A run that reaches its `--until` target after N instructions prints, in every view, just what it would with `--limit N` and no `--until`, but for the word `target` in place of `limit`.
 13. A label and its address give the same run with `--until`.
+14. The hint about text never changes standard output or the exit code.
 
 ## Other rules
 - The clocked equivalent's period fits the slowest thing that any stage can ever do, whether or not the program does it. It pays nothing for handshakes.
@@ -46,3 +47,4 @@
 - The summary lists only the registers and memory words that aren't zero. Instruction addresses are printed in hex, as are illegal words, and all other numbers in decimal.
 - Whatever the delays, the columns line up for at least the table's first 200 lines and the event log's first 1,000. Later, a time that's too wide pushes the rest of its line along.
 - The report goes to standard output even after a fault. A closed pipe ends the run with 141.
+- The hint about text also follows a message that output was lost. There's none if an option is refused, since the program isn't read then, or if a closed pipe or a signal ends the run.

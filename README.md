@@ -38,6 +38,10 @@ Some things to try:
 
 The program is raw bytes, or hex digits with `--hex`, or assembly with `--asm`. Hex and assembly may be any size, and have `#` comments. Their lines may end in LF, CR LF or CR, and the file may begin with a UTF-8 byte-order mark. `--limit N` ends the run after N instructions, not counting stale ones. It's 1,000,000 by default, and may be from 1 to 10,000,000,000. The exit code is 0 for a halt, 1 for a fault, 2 for a bad program file or option, 3 at the limit, 4 if output was lost and 5 at the target of `--until`.
 
+With neither `--hex` nor `--asm`, a program looks like text if it isn't empty and none of its first 512 bytes is below 32, other than tab, LF and CR. It's still run or refused as raw bytes, and after all else, this line goes to standard error. The rule misses some text, such as UTF-16.
+
+    unclocked: this looks like text, so you may have meant --hex or --asm
+
 ## Assembly and starting values
 This is examples/sort.asm:
 

@@ -73,8 +73,7 @@ table Exit       | code: u8 {
 }
 
 // Returns the program, and the target's address in it. The program's own mistakes come first.
-fn read_program(options: Options, overrides: Inits, target: Target?) -> (Program, Address?) {
-  image = read_image(options)
+fn load_program(image: Image, overrides: Inits, target: Target?) -> (Program, Address?) {
   code = Program.load(image.bytes, overrides.applied_to(image.inits.applied_to(StartingValues {})))
   (code, target.map(named => image.address_of(named)))
 }
@@ -83,11 +82,14 @@ fn read_image(options: Options) -> Image {
   input = io.reader_or_stdin(options.file.path())
   if options.asm { return read_assembly(input) }
   if options.hex { return Image { bytes: read_hex(input) } }
-  bytes = input.read_all(max_bytes: program.max_bytes) catch io.Error { reason: :too_large, .. } {
-    fail program.LoadError.too_long
-  }
+  Image { bytes: read_raw(input) }
+}
 
-  Image { bytes }
+// Stops one byte past the longest program, which is enough for loading to refuse it.
+fn read_raw(take input: io.Reader) -> List<u8> {
+  enough = program.max_bytes + 1
+  _ = input.fill(enough)
+  copy input.buffered().first_items(enough)
 }
 
 fn read_hex(take input: io.Reader) -> List<u8> {
@@ -118,6 +120,10 @@ spec fn Options.asks_for(self, timing: Delays, limit: Limit) -> Bool {
 
 fn refuse_target(mistake: Mistake) -> u8 {
   cli.report(cli.invalid("unclocked", "--until: {mistake}"))
+}
+
+fn hint_about_text() uses Log {
+  Log.line("unclocked: this looks like text, so you may have meant --hex or --asm")
 }
 
 fn main() -> u8 {
@@ -156,14 +162,24 @@ fn main() -> u8 {
     }
   }
 
+  // The hint about text comes after all else, and changes neither the output nor the exit code.
+  claim before load_and_run(_, _, _, _) { hint_about_text never called }
+  claim every load_and_run(_, _, _, _) returned exit_code { result == exit_code }
+
   options = cli.read<Options>("unclocked") catch e { return cli.report(e) }
   overrides = Inits.from_options(options.init) catch e {
     return cli.report(cli.invalid("unclocked", "--init: {e}"))
   }
 
   target = options.target() catch e { return refuse_target(e) }
-  (code, until) = read_program(options, overrides, target) catch e {
-    // A mistake in the file comes as a BadLine, so this one is the target's.
+  image = read_image(options) catch e { return io.report(Exit.bad_input.code, "unclocked: {e}") }
+  exit_code = load_and_run(options, image, overrides, target)
+  if not (options.hex or options.asm) and program.looks_like_text(image.bytes) { hint_about_text() }
+  exit_code
+}
+
+fn load_and_run(options: Options, image: Image, overrides: Inits, target: Target?) -> u8 {
+  (code, until) = load_program(image, overrides, target) catch e {
     if e is Mistake(mistake) { return refuse_target(mistake) }
     return io.report(Exit.bad_input.code, "unclocked: {e}")
   }

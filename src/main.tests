@@ -195,7 +195,7 @@ test "a raw program keeps bytes that look like a byte-order mark" with scenarios
     """
   with_tool(() => {
     expect run_command("- --show summary", input: "{mark}0")
-      == CommandResult { exit_code: 1, stdout }
+      == CommandResult { exit_code: 1, stdout, stderr: text_hint }
   })
 }
 

@@ -52,3 +52,9 @@ pub fn Program.load(bytes: [u8], start: StartingValues = StartingValues {}) -> P
 }
 
 pub fn Program.at(self, address: Address) -> Instruction { @instructions[address] }
+
+// Whether raw bytes may really be hex or assembly.
+pub fn looks_like_text(bytes: [u8]) -> Bool {
+  not bytes.is_empty()
+    and bytes.first_items(max_bytes).all(byte => byte >= ' ' or byte is '\t' | '\n' | '\r')
+}

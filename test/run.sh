@@ -38,6 +38,17 @@ grep -qF 'line 1: expected pairs of hex digits' err
 yes 0000 | exits_with 2 "$PROGRAM" --hex -
 grep -qF 'more than 256 instructions' err
 
+# Text that's run as raw bytes gets its hint last, even if it's endless or a pipe splits it up.
+hint='unclocked: this looks like text, so you may have meant --hex or --asm'
+yes halt | exits_with 2 "$PROGRAM" -
+printf '%s\n' 'unclocked: the program has more than 256 instructions' "$hint" | diff - err
+echo '112a 0000' > text.hex
+exits_with 1 "$PROGRAM" text.hex
+{ printf '112a'; sleep 0.1; echo ' 0000'; } | "$PROGRAM" - > both 2>&1 || [ $? = 1 ]
+{ cat out; echo "$hint"; } | diff - both
+{ printf '112a'; sleep 0.1; printf '\000\000'; } | exits_with 0 "$PROGRAM" -
+[ ! -s err ]
+
 # A program may come after a million lines of comments.
 { yes '# a remark' | head -n 1000000; echo 0000; } | exits_with 0 "$PROGRAM" --hex -
 has_line 'halted at 00, after 1 instruction'
@@ -56,4 +67,10 @@ if [ -w /dev/full ]; then
   code=0
   "$PROGRAM" countdown --limit 10000000000 > /dev/full 2> err || code=$?
   [ "$code" = 4 ] || { echo "lost output gave exit code $code"; exit 1; }
+
+  # The hint follows the message about lost output, and losing the hint changes nothing.
+  exits_with 4 sh -c '"$0" text.hex > /dev/full' "$PROGRAM"
+  [ "$(sed 1d err)" = "$hint" ]
+  exits_with 1 sh -c '"$0" text.hex 2> /dev/full' "$PROGRAM"
+  { cat out; echo "$hint"; } | diff - both
 fi
