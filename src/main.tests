@@ -696,3 +696,38 @@ test "each byte counts for or against text, but only among the first 512" with s
     }
   })
 }
+
+fn split_value(word: Str) -> Text {
+  "the value {word} looks like part of the one before it, but numbers have no thousands separators"
+}
+
+test "a thousands separator in a starting value is refused" with scenarios {
+  with_tool(() => {
+    expect run_command("- --hex --init [0]=1,000,000", input: "0000\n")
+      == refusal("--init: {split_value("000")} (see --help)")
+    expect run_assembly("halt\ninit [0] 1,071\n") == refusal("line 2: {split_value("071")}")
+  })
+}
+
+test "other leading zeros are still allowed, and 1,500 is still two values" with scenarios {
+  text = "init [0] 007 1,500 0071 07\ninit r1,071\nhalt\n"
+  stdout = """
+    halted at 00, after 1 instruction
+    r1 = 71
+    [0] = 7
+    [1] = 1
+    [2] = 500
+    [3] = 71
+    [4] = 7
+    [8] = 50
+    [10] = 100
+
+    self-timed  30 ns, with 0 stale instructions dropped
+    clocked     152 ns, in 4 cycles of 38 ns
+    speedup     5.07
+
+    """
+  with_tool(() => {
+    expect run_assembly(text, "--show summary --init [8]=050,0,100") == CommandResult { stdout }
+  })
+}
