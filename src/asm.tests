@@ -215,6 +215,15 @@ test "every short line is read as the plain assembler reads it" {
   for line in Set.of(lines) { expect_modeled_answer("a: halt\n{line}\n", 4096) }
 }
 
+test "every short number is read as the plain assembler reads it, wherever it is in a list" {
+  before = each("init r1 ", "init r1 1,", "init [0] ", "init [0] 1,", "init [0] 1 2\t")
+  var words: List<Text> = [""]
+  for _ in 0..4 {
+    words = words.flat_map(word => ["0", "1", "9", "x", "-"].map(next => "{word}{next}"))
+    for word in words { expect_modeled_answer("halt\n{before}{word}\n", 4096) }
+  }
+}
+
 // There are few names and places, so that they're often repeated.
 type Few = Int where 0 <= it < 8
 

@@ -90,10 +90,15 @@ fn inits_of(words: [Str]) -> List<(Int, Int)>? {
 
   if not (place.starts_with("[") and place.ends_with("]")) { return none }
   values = words[1..]
+  if values[1..].any(value => is_group(value)) { return none }
   address = try number_in(place[1..place.size - 1], 0, 256 - values.size)
   var inits = List<(Int, Int)>()
   for offset, value in values { inits.push((16 + address + offset, try value_of(value))) }
   inits
+}
+
+fn is_group(word: Str) -> Bool {
+  word.to_int() is some(number) and 0 <= number < 100 and word == number.zero_pad(3)
 }
 
 fn register_of(word: Str, open: Str = "", close: Str = "") -> Int? {

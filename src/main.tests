@@ -731,3 +731,36 @@ test "other leading zeros are still allowed, and 1,500 is still two values" with
     expect run_assembly(text, "--show summary --init [8]=050,0,100") == CommandResult { stdout }
   })
 }
+
+// Half of these are under 100, and so are written with a leading zero.
+type Group = Int where 0 <= it < 200
+type Groups = List<Group> where 1 <= it.size <= 3
+
+test "a number with separators is refused at its first group that begins with 0" (
+  leading: u8,
+  groups: Groups,
+) with scenarios {
+  written = groups.map(group => group.zero_pad(3))
+  with_tool(() => {
+    in_option = run_assembly("halt", "--init [7]={leading},{written.join(",")}")
+    for separator in [",", " ", "\t", ", "] {
+      in_file = run_assembly("halt\ninit [7] {leading}{separator}{written.join(separator)}")
+      if written.first_where(group => group.starts_with("0")) is some(group) {
+        expect in_option == refusal("--init: {split_value(group)} (see --help)")
+        expect in_file == refusal("line 2: {split_value(group)}")
+      } else {
+        expect in_option.stdout.contains("\n[8] = {groups[0]}\n")
+        expect in_file == in_option
+      }
+    }
+  })
+}
+
+test "a separator is named as the mistake even where no second value fits" with scenarios {
+  place = each("r1", "[255]")
+  with_tool(() => {
+    expect run_command("nothing --init {place}=1,071")
+      == refusal("--init: {split_value("071")} (see --help)")
+    expect run_assembly("init {place} 1,071") == refusal("line 1: {split_value("071")}")
+  })
+}
