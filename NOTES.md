@@ -37,8 +37,9 @@
 - Hex has no largest size, so it may have any amount of comments and whitespace, and is read in constant memory. It's refused at its first mistake or its 513th byte, whichever comes first.
 - A line of hex ends at LF, at CR LF, or at a CR that no LF follows. Each ends a comment, and counts as one line in messages. They may be mixed, so LF CR is two line ends, and so is CR CR LF.
 - With `--hex`, one whole byte-order mark (EF BB BF) is skipped at the very start. Part of one, a second one, or one anywhere else outside a comment is a mistake on its line. A mark alone is an empty program, and UTF-16 is refused. A raw program loses no bytes, whatever it begins with.
-- In assembly and `--init`, a register is spelled just as the table prints it, so `r01` and `[ r1 ]` are mistakes. A number may have leading zeros, and is still decimal. `-0` is 0, but `+1`, `-0x1` and `0X1` aren't numbers. Only values wrap, so `addi r1 0xff` is out of range.
+- In assembly and `--init`, a register is spelled just as the table prints it, so `r01` and `[ r1 ]` are mistakes. A number may have leading zeros, except where README.md's rule on thousands separators forbids it, and is still decimal. `-0` is 0, but `+1`, `-0x1` and `0X1` aren't numbers. Only values wrap, so `addi r1 0xff` is out of range.
 - The address in `init [16]` or `--init '[16]=5'` is any number from 0 to 255, so `[0x10]` will do. A register takes exactly one value.
+- A value that looks split off by a thousands separator is reported as that, even if it also has nowhere to go, as in `r1=1,071` or `[255]=1,071`, or its word already has a value. `const r1 1,071` has no list, so its 071 is just a word too many.
 - Only spaces, tabs and commas separate the words of assembly, and any number of them may come anywhere in a line. A form feed, which hex skips, is a mistake outside a comment.
 - A line has at most one label, with no space before its colon. A label may be named like an instruction or a register, as in `add:` or `r1:`.
 - Giving a register or a word twice is a mistake even if the values are the same, or `--init` overrides them.

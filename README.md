@@ -79,6 +79,7 @@ A line has at most one instruction, `const` or `init`. Words are separated by sp
 - **`const r1 1071`** becomes one `set` and the fewest `append`s that make that value. Each is an ordinary instruction, with its own address, row and time.
 - **`init r1 1071`** gives a register its starting value, and **`init [16] 5 3 9`** does so for memory words 16, 17 and 18. It can't go past word 255. Wherever it's written, it applies before the run. It takes no address, row or time, and doesn't count toward the limit.
 - **`--init r1=1071`** and **`--init '[16]=5,3,9'`** do the same for raw, hex and assembly programs, with no spaces or empty values. The option may be repeated, and overrides the file for just the registers and words that it names. Giving one twice in the file, or twice on the command line, is a mistake.
+- **Numbers have no thousands separators.** In a list of starting values, any value but the first that's exactly three digits and begins with 0 is a mistake, whatever separates it. So `1,071` and `1,000,000` are refused, but `1,500` is still two values, 1 and 500.
 
 The first mistake in a file is reported, with its line. If there's no other, that's the first use of an undefined label. A file with no instructions is refused as empty.
 

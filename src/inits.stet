@@ -33,14 +33,13 @@ fn Inits.give(edit self, place: Place, value: u32) {
 
 // Reads a register and its value, or a memory word and the values from there on.
 pub fn Inits.add(edit self, edit words: Words) {
-  place = words.next(:place, syntax.place)
+  var place = words.next(:place, syntax.place)
   @give(place, words.next(:value, syntax.value))
-  :memory(first) = place else return words.finish()
-
-  var address = first
   while words.peek() is some(word) {
-    address = address.checked_add(1) else fail Mistake.past_memory(word)
-    @give(:memory(address), words.next(:value, syntax.value))
+    if syntax.looks_split_off(word) { fail Mistake.split_value(word) }
+    :memory(address) = place else fail Mistake.extra_word(word)
+    place = :memory(address.checked_add(1) else fail Mistake.past_memory(word))
+    @give(place, words.next(:value, syntax.value))
   }
 }
 

@@ -30,6 +30,7 @@ pub type Mistake =
   | too_many_labels(Text)
   | given_twice(Place)
   | past_memory(word: Text)
+  | split_value(word: Text)
 
 pub Mistake is Shown {
   fn text(self) -> LogLine {
@@ -48,6 +49,7 @@ pub Mistake is Shown {
       :given_twice(:register(register)) => "r{register} is given a starting value twice"
       :given_twice(:memory(address)) => "[{address}] is given a starting value twice"
       :past_memory(word) => "the value {word} would go past memory word 255"
+      :split_value(word) => "the value {word} looks like part of the one before it, but numbers have no thousands separators"
     }
   }
 }
@@ -104,6 +106,11 @@ pub fn value(word: Str) -> u32? {
 
   written = try number(word)
   if written < 0 { u32.wrap(try i32.of(written)) } else { u32.of(written) }
+}
+
+// Whether the word is like the 071 of 1,071, which is seldom meant as a value of its own.
+pub fn looks_split_off(word: Str) -> Bool {
+  word.size == 3 and word.starts_with("0") and word.bytes.all(character => character.is_digit())
 }
 
 pub fn register(word: Str) -> Register? {
