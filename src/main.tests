@@ -764,3 +764,25 @@ test "a separator is named as the mistake even where no second value fits" with 
     expect run_assembly("init {place} 1,071") == refusal("line 1: {split_value("071")}")
   })
 }
+
+test "a message gives the code of a character that can't be seen" with scenarios {
+  with_tool(() => {
+    expect run_assembly("set r1 1\n{mark}halt\n")
+      == refusal("line 2: expected an instruction, but found \"{mark}halt\"; U+FEFF is not ASCII")
+    expect run_command("nothing --init 'r1=5\u{A0}'") == refusal(
+      "--init: expected {a_value}, but found \"5\u{A0}\"; U+00A0 is not ASCII (see --help)"
+    )
+  })
+}
+
+fn not_ascii_hex(line_number: Int) -> CommandResult {
+  refusal(
+    "line {line_number}: expected pairs of hex digits, or a # comment, but found a byte that is not ASCII"
+  )
+}
+
+test "a mistake in hex says if its byte is not ASCII" with scenarios {
+  with_tool(() => {
+    expect run_command("- --hex", input: "112a # café\n1201\u{A0}0000\n") == not_ascii_hex(2)
+  })
+}
