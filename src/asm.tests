@@ -81,6 +81,60 @@ test "a long word is named by how it begins, unless there's a mistake before it"
   expect outcome("halt 1{" 2".repeat(1000)}") == "line 1: expected nothing more, but found 1"
 }
 
+type NotAscii = Char where Int(it) > 127
+
+// Between them, these lead to every message that can quote a character outside ASCII.
+const lines_to_spoil: List<Text> = [
+  "top: add r1 r2 r3 ",
+  "load r1 [r2]",
+  "jz r0 top",
+  "const r1 -5",
+  "init [254] 1 2 ",
+  "illegal 0123",
+]
+
+fn expect_code_wherever_it_stands(stray: [u8], code: Str) {
+  for line in lines_to_spoil {
+    for at in 0..=line.size {
+      message = outcome(concat(["halt\n", line[..at], stray, line[at..]]))
+      expect message.starts_with("line 2: ") and message.ends_with("; U+{code} is not ASCII")
+    }
+  }
+}
+
+test "a message gives the code of its word's first character outside ASCII" (
+  first: NotAscii,
+  second: NotAscii,
+) {
+  code = Int(first).to_radix(16, 4).upper_ascii()
+  for rest in ["", "{second}", "x".repeat(100)] {
+    expect_code_wherever_it_stands("{first}{rest}", code)
+  }
+}
+
+test "the lowest and highest codes are given, and so are those that a message escapes" {
+  (stray, code) = each(
+    ("\u{80}", "0080"),
+    ("\u{202E}", "202E"),
+    ("\u{10FEFF}", "10FEFF"),
+    ("\u{10FFFF}", "10FFFF"),
+  )
+  expect_code_wherever_it_stands(stray, code)
+}
+
+test "bytes that aren't UTF-8 count as U+FFFD" {
+  for byte in 128..256 { expect_code_wherever_it_stands([u8(byte)], "FFFD") }
+  expect_code_wherever_it_stands([0xEF, 0xBB, 0xC3, 0xA9], "FFFD")
+}
+
+test "a character that a message doesn't quote isn't named" {
+  expect outcome("bogus café") == "line 1: expected an instruction, but found bogus"
+  for size in [79, 80] {
+    shown = "x".repeat(size)
+    expect outcome("{shown}é") == "line 1: the word \"{shown}...\" is too long"
+  }
+}
+
 test "a 257th instruction is refused where it arises" {
   expect outcome("halt\n".repeat(256) + "\nadd r1 r1 r1\nbogus")
     == "line 258: with this add, the program has more than 256 instructions"

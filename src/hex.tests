@@ -26,6 +26,8 @@ test "the first byte that a program has no room for is refused" {
   expect parse("00 ".repeat(513) + "not hex") fails LoadError.too_long
 }
 
+type Wrong { line_number: Int, is_over_127: Bool }
+
 // Reads the whole text at once, by lines and then by words.
 fn parse_plainly(text: [u8]) -> List<u8> {
   var bytes = List<u8>()
@@ -33,7 +35,9 @@ fn parse_plainly(text: [u8]) -> List<u8> {
   with_line_feeds = unmarked.replace("\r\n", "\n").replace("\r", "\n")
   for index, line in with_line_feeds.split('\n').list() {
     for word in line.cut('#').0.words() {
-      bytes.append(codec.from_hex(word) else fail NotHex { line_number: index + 1 })
+      stray = word.first_where(byte => not "0123456789abcdefABCDEF".bytes.has(byte))
+      is_over_127 = stray is some(byte) and byte > 127
+      bytes.append(codec.from_hex(word) else fail Wrong { line_number: index + 1, is_over_127 })
     }
   }
 
@@ -42,7 +46,9 @@ fn parse_plainly(text: [u8]) -> List<u8> {
 
 fn expect_plain_answer(text: [u8], piece_size: Size) {
   expected = parse_plainly(text) catch e {
-    expect parse(text, piece_size) fails NotHex(actual) and actual == e
+    expect parse(text, piece_size) fails NotHex(actual)
+      and actual.line_number == e.line_number
+      and "{actual}".contains("not ASCII") == e.is_over_127
     return
   }
 

@@ -1,5 +1,6 @@
 // These tests run the real main on a simulated machine.
 import codec
+import system
 import server/scenarios { CommandResult, run_command, start_command, write_file }
 
 fn with_tool(scene: fn()) { scenarios.run(main, autostart: false, scene) }
@@ -784,5 +785,28 @@ fn not_ascii_hex(line_number: Int) -> CommandResult {
 test "a mistake in hex says if its byte is not ASCII" with scenarios {
   with_tool(() => {
     expect run_command("- --hex", input: "112a # café\n1201\u{A0}0000\n") == not_ascii_hex(2)
+  })
+}
+
+type NotAscii = Char where Int(it) > 127
+
+test "--init and --until give the code of a character outside ASCII" (stray: NotAscii)
+    with scenarios {
+  code = Int(stray).to_radix(16, 4).upper_ascii()
+  word = system.decode_file_name("1{stray}é")  // This is how the program gets an argument.
+  inits = ["r{word}=1", "r1={word}", "r1=1,{word}", "[0]=1,{word}", "[255]=1,{word}"]
+  with_tool(() => {
+    for option in inits.map(init => "--init '{init}'") + ["--until '{word}'"] {
+      ran = run_command("nothing {option}")
+      expect ran.exit_code == 2 and ran.stderr.ends_with("; U+{code} is not ASCII (see --help)\n")
+    }
+  })
+}
+
+test "a byte of an argument that isn't UTF-8 counts as U+FFFD" with scenarios {
+  with_tool(() => {
+    expect run_command("nothing --until '{system.decode_file_name(['a', 0xA0])}'") == bad_target(
+      "expected a label or two hex digits, but found \"a\\x\{a0}\"; U+FFFD is not ASCII"
+    )
   })
 }
