@@ -44,7 +44,8 @@
 - A line has at most one label, with no space before its colon. A label may be named like an instruction or a register, as in `add:` or `r1:`.
 - Giving a register or a word twice is a mistake even if the values are the same, or `--init` overrides them.
 - A mistake in the options is reported before the program is read. A line's words are checked from left to right. A repeated starting value, or a 257th instruction, is noticed once its own words have been read.
-- A word of over 80 bytes, which can never be right, is named by how it begins. It's refused at once, as is a line with more words than any `init` has, so a line needn't end to be refused.
+- A word of over 80 bytes, which can never be right, is named by how it begins. It's refused at once, as is a line with more words than any `init` has, so a line needn't end to be refused. Only the part that's named is looked at for a character outside ASCII.
+- An `--init` or `--until` word of over 1,000 bytes is cut short in its message, but all of it is looked at for a character outside ASCII.
 - The summary lists only the registers and memory words that aren't zero. Instruction addresses are printed in hex, as are illegal words, and all other numbers in decimal.
 - Whatever the delays, the columns line up for at least the table's first 200 lines and the event log's first 1,000. Later, a time that's too wide pushes the rest of its line along.
 - The report goes to standard output even after a fault. A closed pipe ends the run with 141.

@@ -83,6 +83,8 @@ A line has at most one instruction, `const` or `init`. Words are separated by sp
 
 The first mistake in a file is reported, with its line. If there's no other, that's the first use of an undefined label. A file with no instructions is refused as empty.
 
+If a message quotes a word of assembly, of `--init` or of `--until` that has a character outside ASCII, it gives the first one's code, as in `U+00A0 is not ASCII`. Bytes that aren't UTF-8 count as `U+FFFD`. A mistake in hex that's found at a byte over 127 says `not ASCII` too.
+
 ## Ending a run at a chosen instruction
 `--until TARGET` times the first part of a program, and shows the registers and memory at that point. TARGET is exactly two hex digits, or with `--asm`, one of the file's labels. This runs the sort until it has made room for its first word:
 

@@ -70,7 +70,8 @@ test "only a whole mark at the very start is skipped" {
   expect outcome([0xEF, 0xBB]).starts_with("line 1: ")
 
   // This letter's first byte is the mark's.
-  expect outcome("\u{FF48}alt") == "line 1: expected an instruction, but found \"\u{FF48}alt\""
+  expect outcome("\u{FF48}alt")
+    == "line 1: expected an instruction, but found \"\u{FF48}alt\"; U+FF48 is not ASCII"
 }
 
 test "a long word is named by how it begins, unless there's a mistake before it" {

@@ -1,11 +1,12 @@
 // Reads a program's bytes from hex, so that it can be written and commented in a text editor.
 import ./program { LoadError, max_bytes }
 
-pub type NotHex { line_number: Int }
+pub type NotHex { line_number: Int, is_ascii: Bool = true }
 
 pub NotHex is Shown {
   fn text(self) -> LogLine {
-    "line {@line_number}: expected pairs of hex digits, or a # comment"
+    found: LogLine = if @is_ascii { "" } else { ", but found a byte that is not ASCII" }
+    "line {@line_number}: expected pairs of hex digits, or a # comment{found}"
   }
 }
 
@@ -25,7 +26,8 @@ pub fn Parser.add(edit self, character: u8, line_number: Int) {
     return
   }
 
-  digit = Digit(u8(character.to_digit(16) else fail NotHex { line_number }))
+  number = character.to_digit(16) else fail NotHex { line_number, is_ascii: character < 128 }
+  digit = Digit(u8(number))
   if @high_digit.take() is some(high) {
     if @bytes.size == max_bytes { fail LoadError.too_long }
     @bytes.push(16 * high + digit)

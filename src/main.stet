@@ -119,7 +119,7 @@ spec fn Options.asks_for(self, timing: Delays, limit: Limit) -> Bool {
 }
 
 fn refuse_target(mistake: Mistake) -> u8 {
-  cli.report(cli.invalid("unclocked", "--until: {mistake}"))
+  cli.report(cli.invalid("unclocked", "--until: {mistake.text_for_option()}"))
 }
 
 fn hint_about_text() uses Log {
@@ -168,7 +168,7 @@ fn main() -> u8 {
 
   options = cli.read<Options>("unclocked") catch e { return cli.report(e) }
   overrides = Inits.from_options(options.init) catch e {
-    return cli.report(cli.invalid("unclocked", "--init: {e}"))
+    return cli.report(cli.invalid("unclocked", "--init: {e.text_for_option()}"))
   }
 
   target = options.target() catch e { return refuse_target(e) }

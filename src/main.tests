@@ -26,6 +26,12 @@ fn not_hex(line_number: Int) -> CommandResult {
   refusal("line {line_number}: expected pairs of hex digits, or a # comment")
 }
 
+fn not_ascii_hex(line_number: Int) -> CommandResult {
+  refusal(
+    "line {line_number}: expected pairs of hex digits, or a # comment, but found a byte that is not ASCII"
+  )
+}
+
 // Adds up the numbers from ten down to one, and stores the sum.
 const sum_to_ten: List<u8> = [
   0x11, 0x0A, 0x42, 0x21, 0x31, 0xFF, 0xF1, 0x01, 0xD2, 0x00, 0x00, 0x00,
@@ -175,13 +181,13 @@ test "hex may begin with a byte-order mark" with scenarios {
 
 test "any other mark outside a comment is a mistake, and so is UTF-16" with scenarios {
   with_tool(() => {
-    expect summarize_hex("{mark}112a # {mark} is fine here\n{mark}0000\n") == not_hex(2)
-    expect summarize_hex("{mark}{mark}0000") == not_hex(1)
-    expect summarize_hex(" {mark}0000") == not_hex(1)
-    expect run_bytes([0xEF, 0xBB], "--hex") == not_hex(1)
-    expect run_bytes([0xEF, 0xBB, '0', '0', '0', '0'], "--hex") == not_hex(1)
-    expect run_bytes([0xFF, 0xFE, '0', 0, '0', 0, '0', 0, '0', 0], "--hex") == not_hex(1)
-    expect run_bytes([0xFE, 0xFF, 0, '0', 0, '0', 0, '0', 0, '0'], "--hex") == not_hex(1)
+    expect summarize_hex("{mark}112a # {mark} is fine here\n{mark}0000\n") == not_ascii_hex(2)
+    expect summarize_hex("{mark}{mark}0000") == not_ascii_hex(1)
+    expect summarize_hex(" {mark}0000") == not_ascii_hex(1)
+    expect run_bytes([0xEF, 0xBB], "--hex") == not_ascii_hex(1)
+    expect run_bytes([0xEF, 0xBB, '0', '0', '0', '0'], "--hex") == not_ascii_hex(1)
+    expect run_bytes([0xFF, 0xFE, '0', 0, '0', 0, '0', 0, '0', 0], "--hex") == not_ascii_hex(1)
+    expect run_bytes([0xFE, 0xFF, 0, '0', 0, '0', 0, '0', 0, '0'], "--hex") == not_ascii_hex(1)
   })
 }
 
@@ -774,12 +780,6 @@ test "a message gives the code of a character that can't be seen" with scenarios
       "--init: expected {a_value}, but found \"5\u{A0}\"; U+00A0 is not ASCII (see --help)"
     )
   })
-}
-
-fn not_ascii_hex(line_number: Int) -> CommandResult {
-  refusal(
-    "line {line_number}: expected pairs of hex digits, or a # comment, but found a byte that is not ASCII"
-  )
 }
 
 test "a mistake in hex says if its byte is not ASCII" with scenarios {

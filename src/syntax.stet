@@ -1,4 +1,5 @@
 // Reads the words of a line of assembly, or of an option, and says what's wrong with them.
+import system
 import ./instruction { Address, Register }
 
 const max_number_size = 32
@@ -33,25 +34,49 @@ pub type Mistake =
   | split_value(word: Text)
 
 pub Mistake is Shown {
-  fn text(self) -> LogLine {
-    match self {
-      :wrong_word(expected, word) => "expected {expected.description}, but found {word}"
-      :missing_word(expected, so_far) => "after {so_far}, expected {expected.description}"
-      :extra_word(word) => "expected nothing more, but found {word}"
-      :long_word(word) => "the word {word} is too long"
-      :too_many_instructions(mnemonic) =>
-        "with this {mnemonic}, the program has more than 256 instructions"
-      :bad_label(name) => "the label {name} must be 1 to {max_name_size} ASCII letters, digits or underscores, and can't begin with a digit or be two hex digits"
-      :repeated_label(name) => "the label {name} is defined twice"
-      :undefined_label(name) => "the label {name} isn't defined"
-      :label_without_asm(name) => "the label {name} can only be used with --asm"
-      :too_many_labels(name) => "with {name}, the program has more than 1,000 labels"
-      :given_twice(:register(register)) => "r{register} is given a starting value twice"
-      :given_twice(:memory(address)) => "[{address}] is given a starting value twice"
-      :past_memory(word) => "the value {word} would go past memory word 255"
-      :split_value(word) => "the value {word} looks like part of the one before it, but numbers have no thousands separators"
-    }
+  fn text(self) -> LogLine { "{@complaint()}{note_on_ascii(@quoted())}" }
+}
+
+// An argument's bytes that aren't UTF-8 arrive as stand-in characters, whose codes would mislead.
+pub fn Mistake.text_for_option(self) -> LogLine {
+  "{@complaint()}{note_on_ascii(system.raw_name_bytes(@quoted()))}"
+}
+
+fn Mistake.complaint(self) -> LogLine {
+  match self {
+    :wrong_word(expected, word) => "expected {expected.description}, but found {word}"
+    :missing_word(expected, so_far) => "after {so_far}, expected {expected.description}"
+    :extra_word(word) => "expected nothing more, but found {word}"
+    :long_word(word) => "the word {word} is too long"
+    :too_many_instructions(mnemonic) =>
+      "with this {mnemonic}, the program has more than 256 instructions"
+    :bad_label(name) => "the label {name} must be 1 to {max_name_size} ASCII letters, digits or underscores, and can't begin with a digit or be two hex digits"
+    :repeated_label(name) => "the label {name} is defined twice"
+    :undefined_label(name) => "the label {name} isn't defined"
+    :label_without_asm(name) => "the label {name} can only be used with --asm"
+    :too_many_labels(name) => "with {name}, the program has more than 1,000 labels"
+    :given_twice(:register(register)) => "r{register} is given a starting value twice"
+    :given_twice(:memory(address)) => "[{address}] is given a starting value twice"
+    :past_memory(word) => "the value {word} would go past memory word 255"
+    :split_value(word) => "the value {word} looks like part of the one before it, but numbers have no thousands separators"
   }
+}
+
+fn Mistake.quoted(self) -> Str {
+  match self {
+    :wrong_word(_, word) | :missing_word(_, word) | :extra_word(word) | :long_word(word) => word
+    :too_many_instructions(word) | :past_memory(word) | :split_value(word) => word
+    :bad_label(name) | :repeated_label(name) | :undefined_label(name) => name
+    :label_without_asm(name) | :too_many_labels(name) => name
+    :given_twice(_) => ""
+  }
+}
+
+// Names the first character outside ASCII, since it may be invisible or look like another.
+fn note_on_ascii(quoted: [u8]) -> LogLine {
+  first =
+    quoted.utf8_lossy().char_list().first_where(character => Int(character) > 127) else return ""
+  "; U+{Int(first).hex(4).upper_ascii()} is not ASCII"
 }
 
 pub data BadLine { line_number: Int, mistake: Mistake }
