@@ -810,3 +810,37 @@ test "a byte of an argument that isn't UTF-8 counts as U+FFFD" with scenarios {
     )
   })
 }
+
+test "a mean chain of exactly 0.95 is printed as 1.0" with scenarios {
+  stdout = """
+    reached the limit at 00, after 40 instructions
+    r1 = 24
+
+    self-timed  954 ns, with 38 stale instructions dropped
+    clocked     3,078 ns, in 81 cycles of 38 ns
+    speedup     3.23
+    additions   20, with a mean longest carry chain of 1.0 bits out of 32
+
+    """
+  with_tool(() => {
+    expect run_command("- --hex --show summary --limit 40 --init r1=4", input: "3101 e000\n")
+      == CommandResult { exit_code: 3, stdout }
+  })
+}
+
+test "a speedup of exactly 3.175 is printed as 3.18" with scenarios {
+  stdout = """
+    reached the limit at 01, after 253 instructions
+    r1 = 130
+
+    self-timed  6,080 ns, with 252 stale instructions dropped
+    clocked     19,304 ns, in 508 cycles of 38 ns
+    speedup     3.18
+    additions   127, with a mean longest carry chain of 1.0 bits out of 32
+
+    """
+  with_tool(() => {
+    expect run_command("- --hex --show summary --limit 253 --init r1=3", input: "3101 e000\n")
+      == CommandResult { exit_code: 3, stdout }
+  })
+}
