@@ -202,6 +202,14 @@ fn modeled_answer(model: ModeledRun) -> Text {
   lines.filter(line => not line.ends_with(" = 0")).join("\n")
 }
 
+// Works out one digit more than is wanted, and rounds up if that's 5 or more.
+fn divided_by_hand(dividend: Int, divisor: Int, places: Size) -> Text {
+  scale = Int(10).pow(places)
+  digits = Int(i128(dividend) * scale * 10 / divisor)
+  rounded = digits / 10 + if digits % 10 >= 5 { 1 } else { 0 }
+  "{rounded / scale}.{(rounded % scale).zero_pad(places)}"
+}
+
 fn modeled_comparison(model: ModeledRun) -> Text {
   stale = model.passages.count(passage => passage.is_stale())
   dropped = stale.with_noun("stale instruction", "stale instructions")
@@ -211,11 +219,11 @@ fn modeled_comparison(model: ModeledRun) -> Text {
   text = """
     self-timed  {model.end.with_commas()} ns, with {dropped} dropped
     clocked     {clocked_time.with_commas()} ns, in {cycles.with_commas()} cycles of {model.period.with_commas()} ns
-    speedup     {(F64(clocked_time) / F64(model.end)).to_fixed(2)}
+    speedup     {divided_by_hand(clocked_time, model.end, 2)}
 
     """
   if chains.is_empty() { return text }
-  mean = (F64(chains.sum()) / F64(chains.size)).to_fixed(1)
+  mean = divided_by_hand(chains.sum(), chains.size, 1)
   additions = chains.size.with_commas()
   "{text}additions   {additions}, with a mean longest carry chain of {mean} bits out of 32\n"
 }
@@ -360,6 +368,21 @@ test "a limit that falls anywhere in a loop is printed as the model says" {
   timing = each(uneven_delays())
   for limit in 1..=9 {
     expect_modeled_report([0x3101, 0xD110, 0xE000, 0xC210], timing, limit)
+  }
+}
+
+// Generated runs come to an exact half only by chance.
+test "ratios that end in a half are printed as the model says" {
+  count = each(0..8)
+  for limit in 1..=40 {
+    var start = StartingValues {}
+    start.registers[1] = u32(count)
+    expect_modeled_report([0x3101, 0xE000], Delays {}, limit, start)
+  }
+
+  // This halt takes 800 ns, and each ns of memory delay adds 0.005 to its speedup.
+  for memory in 100 * count..100 * (count + 1) {
+    expect_modeled_report([0x0000], Delays { fetch: 780, memory: 780 + memory }, 1)
   }
 }
 
