@@ -18,6 +18,7 @@
 12. A run that reaches its `--until` target after N instructions prints, in every view, just what it would with `--limit N` and no `--until`, but for the word `target` in place of `limit`.
 13. A label and its address give the same run with `--until`.
 14. The hint about text never changes standard output or the exit code.
+15. The speedup and the mean chain are their exact ratios rounded half up, in every view and in any run that the limits allow.
 
 ## Other rules
 - The clocked equivalent's period fits the slowest thing that any stage can ever do, whether or not the program does it. It pays nothing for handshakes.

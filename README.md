@@ -131,6 +131,8 @@ Here d, a and b are registers. Any other word is a fault, and so is running past
 
 **The clocked equivalent** has the same stages, and each takes one cycle. A cycle has to fit the slowest of fetch, decode, execute with 32 carries, execute with a branch, and write with memory. Waiting for a register costs one cycle, a taken branch costs two, and handshakes cost nothing.
 
+**The summary's speedup** is the clocked time over the self-timed one. It and the mean chain are exact ratios, rounded to the nearest last digit, with a half going up.
+
 ## What's proved, and what's tested
 These rules are proved for every program, all starting values and all delays.
 

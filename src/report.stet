@@ -15,6 +15,9 @@ pub type View = table | events | summary
 
 pub type Ending = stopped(Stop) | reached_target | reached_limit
 
+type Speedup = Decimal(2)
+type MeanChain = Decimal(1)
+
 type Report {
   view: View,
   period: Size,
@@ -143,12 +146,31 @@ fn Report.comparison(self, ended: Emulator) -> Text {
   var text = "self-timed  {ended.now().with_commas()} ns, with {dropped} dropped\n"
   text.add("clocked     {clocked_time.with_commas()} ns, ")
   text.add("in {@clock.cycles.with_commas()} cycles of {@period.with_commas()} ns\n")
-  text.add("speedup     {(F64(clocked_time) / F64(ended.now())).to_fixed(2)}\n")
+  text.add("speedup     {speedup(clocked_time, ended.now())}\n")
   if @additions > 0 {
-    mean = (F64(@chain_total) / F64(@additions)).to_fixed(1)
+    mean = mean_chain(@chain_total, @additions)
     text.add("additions   {@additions.with_commas()}, ")
     text.add("with a mean longest carry chain of {mean} bits out of {adder.word_bits}\n")
   }
 
   text
+}
+
+fn speedup(clocked_time: Int, self_timed: Int) -> Speedup {
+  require clocked_time >= 0 and self_timed > 0
+  claim is_rounded_half_up(result.units, 100 * clocked_time, self_timed)
+
+  Speedup.from_ratio(clocked_time, self_timed, :half_up) else panic("no speedup is so large")
+}
+
+fn mean_chain(chain_total: Int, additions: Int) -> MeanChain {
+  require chain_total >= 0 and additions > 0
+  claim is_rounded_half_up(result.units, 10 * chain_total, additions)
+
+  MeanChain.from_ratio(chain_total, additions, :half_up) else panic("no chain is so long")
+}
+
+// The exact ratio is at most a half below `rounded`, and less than a half above it.
+spec fn is_rounded_half_up(rounded: Int, dividend: Int, divisor: Int) -> Bool {
+  (2 * rounded - 1) * divisor <= 2 * dividend < (2 * rounded + 1) * divisor
 }

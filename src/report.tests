@@ -386,6 +386,15 @@ test "ratios that end in a half are printed as the model says" {
   }
 }
 
+test "ratios are exact for the largest totals that a run can have" {
+  // A hundred times these don't fit in 64 bits, and a float can't tell them apart.
+  expect "{speedup(1_270_000_000_000_000_000, 400_000_000_000_000_000)}" == "3.18"
+  expect "{speedup(1_269_999_999_999_999_999, 400_000_000_000_000_000)}" == "3.17"
+  expect "{speedup(1_320_000_000_000_000_000, 10_000_000_000)}" == "132000000.00"
+  expect "{mean_chain(319_500_000_000, 10_000_000_000)}" == "32.0"
+  expect "{mean_chain(319_499_999_999, 10_000_000_000)}" == "31.9"
+}
+
 test "times that are too wide for their columns stay apart" {
   // Only the second run is long enough to outgrow its columns.
   (handshake, limit) = each((1_000_000, 300), (999_990, 1100))
