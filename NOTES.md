@@ -1,7 +1,7 @@
 # Notes
 
 ## Open questions
-- Should a stale fetch count for `--until`? The ticket ends the run "the first time that the instruction at TARGET is fetched", but fetch also runs on past a taken branch, as far as the delays let it. Counting that would break rules 1 and 4, and would end a loop on its first round if the target came just after it. So only a fetch on the program's own path counts, and a target that's only ever jumped over is never reached.
+None.
 
 ## Rules that must always hold
 1. Changing the delays never changes the answer. From any starting values, it's what running the instructions one at a time would give.
@@ -29,6 +29,7 @@
 - A halt or a fault that's the last instruction within the limit ends the run as a halt or a fault.
 - At the limit, the run ends as the last instruction is completed. The next one may have been through execute, which the event log shows, but it gets no row and isn't counted. Stale ones count if they were dropped by then.
 - A run ends at its target in the same way. So the event log may show the target's instruction going through execute, or, after a slow branch, not yet fetched.
+- Only the program's own path reaches an `--until` target, so one that's only ever jumped over is never reached, even if the table shows it as fetched.
 - A halt or a fault at 00 that opens the run ends it as a halt or a fault, even with `--until 00`.
 - The argument after `--until` is always its target, even if it begins with a dash. If the option is repeated, only the last is read.
 - An illegal word waits for no register, even if it looks like a load or a store. No fault pays the memory delay.
