@@ -163,7 +163,7 @@ fn main() -> u8 {
   }
 
   // The hint about text comes after all else, and changes neither the output nor the exit code.
-  claim before load_and_run(_, _, _, _) { hint_about_text never called }
+  claim before hint_about_text() { load_and_run(_, _, _, _) returned _ }
   claim every load_and_run(_, _, _, _) returned exit_code { result == exit_code }
 
   options = cli.read<Options>("unclocked") catch e { return cli.report(e) }
