@@ -165,6 +165,10 @@ These rules are proved for every program, all starting values and all delays.
 - A comment ends with its line. Text is read in pieces, and this is proved only where a piece ends. Within a piece, it's only tested.
 - However long a file is, at most 512 bytes of program, 1,000 labels and 256 uses of labels are kept. Of the assembly line that's being read, at most 258 words are kept, and 80 bytes of the next. The total memory that's used is neither proved nor tested.
 
+**The summary and the hint**
+- The speedup and the mean chain are the exact ratios of the totals that they're given, rounded half up. That they're given the right totals, and how they're printed, is only tested.
+- The hint about text never comes before the run or the refusal, and doesn't change the exit code. Which programs get it is only tested.
+
 Where the proofs stop:
 - They don't cover reading or printing text. They take the options, numbers, labels and instructions as they were read, and follow them as far as the answer that's handed to the summary.
 - "One at a time" uses the emulator's own meaning for each instruction, and "allowed to" uses its own rule for when a stage may start. That those match this page is only tested.
@@ -178,6 +182,8 @@ Only tested:
 - The bytes that are read from hex, and the line that a mistake is reported on. They're compared with a plain parser, for mixed line ends, for whole, partial and misplaced byte-order marks, and for text that comes in pieces.
 - That what the table prints for a word assembles back to it, which is tried on all 65,536.
 - The bytes and starting values that are read from assembly, where its labels lead, and the line that a mistake is reported on. They're compared with a plain assembler, on short lines of all kinds, and on generated files that come in pieces. The limits and the messages are checked on examples. From there on, assembly is loaded and run just as raw bytes are.
+- That just the raw programs that look like text get the hint, with their output unchanged. Generated ones are compared with the same bytes in hex.
+- That a value that a thousands separator has split off is refused, and that a message says what's not ASCII. Both are tried on generated numbers and characters, in files and in options.
 - Reading options, including `--init` and `--until`, that the limit is 1,000,000 by default in every view, and the exit codes.
 
-That the clocked times and the summary's totals fit in 64 bits is checked as the program runs. The limits of 1,000,000 ns for a delay and 10,000,000,000 instructions for a run are there to keep all times within 64 bits.
+That the clocked times and the summary's totals and ratios fit in 64 bits is checked as the program runs. The limits of 1,000,000 ns for a delay and 10,000,000,000 instructions for a run are there to keep all times within 64 bits.
