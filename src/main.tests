@@ -5,22 +5,30 @@ import server/scenarios { CommandResult, run_command, start_command, write_file 
 
 fn with_tool(scene: fn()) { scenarios.run(main, autostart: false, scene) }
 
-fn run_bytes(bytes: [u8], options: Str = "") -> CommandResult {
+// Gives the program as a file, and again on standard input, which has to make no difference.
+fn run_program(bytes: [u8], options: Str = "") -> CommandResult {
   write_file("program", bytes)
-  run_command("program {options}".trim())
+  ran = run_command("program {options}".trim())
+  expect run_command("{options} -".trim(), input: bytes) == ran
+  ran
 }
+
+// Names a file that isn't there, so any other refusal came before the program was read.
+fn run_without_program(options: Str = "") -> CommandResult {
+  run_command("nothing {options}".trim())
+}
+
+fn help() -> Text { run_command("--help").stdout }
 
 // Returns the exit code, and the line that says how the run ended.
 fn ending(bytes: [u8], options: Str = "") -> (Int, Text) {
-  ran = run_bytes(bytes, "--show summary {options}")
+  ran = run_program(bytes, "--show summary {options}")
   (ran.exit_code, ran.stdout.cut('\n').0)
 }
 
 fn refusal(message: Str) -> CommandResult {
   CommandResult { exit_code: 2, stderr: "unclocked: {message}\n" }
 }
-
-fn summarize_hex(text: Str) -> CommandResult { run_command("- --hex --show summary", input: text) }
 
 fn not_hex(line_number: Int) -> CommandResult {
   refusal("line {line_number}: expected pairs of hex digits, or a # comment")
@@ -50,7 +58,7 @@ test "the summary has the answer and both machines' times" with scenarios {
 
     """
   with_tool(() => {
-    expect run_bytes(sum_to_ten, "--show summary") == CommandResult { stdout }
+    expect run_program(sum_to_ten, "--show summary") == CommandResult { stdout }
   })
 }
 
@@ -71,7 +79,7 @@ test "each delay's option sets that delay" with scenarios {
   var expected = List<u8>()
   _ = report.run(Program.load(sum_to_ten), timing, 100, none, :table, text => expected.extend(text))
   with_tool(() => {
-    expect run_bytes(sum_to_ten, options).stdout.bytes == expected
+    expect run_program(sum_to_ten, options).stdout.bytes == expected
   })
 }
 
@@ -88,11 +96,11 @@ test "a run that doesn't halt says why, in its output and its exit code" with sc
 
 test "the limit is a million by default, and may be from 1 to ten billion" with scenarios {
   with_tool(() => {
-    expect run_command("--help").stdout
+    expect help()
       .contains("stop after this many instructions (1 to 10000000000) (1000000 by default)\n")
-    expect run_bytes([0, 0], "--limit 10000000000").exit_code == 0
+    expect run_program([0, 0], "--limit 10000000000").exit_code == 0
     for limit in [0, 10_000_000_001] {
-      expect run_command("- --limit {limit}")
+      expect run_without_program("--limit {limit}")
         == refusal("--limit must be 1 to 10000000000 (see --help)")
     }
   })
@@ -100,15 +108,15 @@ test "the limit is a million by default, and may be from 1 to ten billion" with 
 
 test "bad programs and delays are refused" with scenarios {
   with_tool(() => {
-    expect run_command("-", input: "") == refusal("the program is empty")
-    expect run_bytes([0])
+    expect run_program("") == refusal("the program is empty")
+    expect run_program([0])
       == refusal("the program has an odd number of bytes, but an instruction takes two")
-    expect run_bytes(List.filled(514, u8(0)))
+    expect run_program(List.filled(514, u8(0)))
       == refusal("the program has more than 256 instructions")
-    expect run_bytes(List.filled(512, u8(0))).exit_code == 0
-    expect run_command("nothing") == refusal("\"nothing\": no such file or folder")
-    expect run_command("- --fetch 0") == refusal("--fetch must be 1 to 1000000 (see --help)")
-    expect run_command("- --carry -1") == refusal("--carry must be 0 to 1000000 (see --help)")
+    expect run_program(List.filled(512, u8(0))).exit_code == 0
+    expect run_without_program() == refusal("\"nothing\": no such file or folder")
+    expect run_without_program("--fetch 0") == refusal("--fetch must be 1 to 1000000 (see --help)")
+    expect run_without_program("--carry -1") == refusal("--carry must be 0 to 1000000 (see --help)")
   })
 }
 
@@ -120,20 +128,20 @@ test "the examples give their answers, whichever delay is long" with scenarios {
   slow = each("fetch", "decode", "execute", "write", "carry", "memory", "handshake", "branch")
   options = "--hex --{slow} 200"
   with_tool(() => {
-    expect run_bytes(carries_example, options).stdout
+    expect run_program(carries_example, options).stdout
       .contains("after 7 instructions\nr1 = 255\nr2 = 1\nr3 = 2\nr4 = 256\n\n")
-    expect run_bytes(fibonacci_example, options).stdout.contains("[10] = 89\n[11] = 144\n\n")
-    expect run_bytes(gcd_example, options).stdout
+    expect run_program(fibonacci_example, options).stdout.contains("[10] = 89\n[11] = 144\n\n")
+    expect run_program(gcd_example, options).stdout
       .contains("instructions\nr1 = 21\nr2 = 21\nr3 = 1\n\n")
   })
 }
 
 test "hex is read from standard input, and a mistake in it is refused" with scenarios {
   with_tool(() => {
-    expect run_command("--hex -", input: "110a4221 31ff f101 d200 0000") == run_bytes(sum_to_ten)
-    expect run_command("--hex -", input: "1101\nhalt\n")
+    expect run_program("110a4221 31ff f101 d200 0000", "--hex") == run_program(sum_to_ten)
+    expect run_program("1101\nhalt\n", "--hex")
       == refusal("line 2: expected pairs of hex digits, or a # comment")
-    expect run_command("--hex -", input: "# nothing\n") == refusal("the program is empty")
+    expect run_program("# nothing\n", "--hex") == refusal("the program is empty")
   })
 }
 
@@ -149,14 +157,16 @@ test "a carriage return ends a comment" with scenarios {
 
     """
   with_tool(() => {
-    expect summarize_hex("1101 # set\r3101 # add\n0000") == CommandResult { stdout }
+    expect run_program("1101 # set\r3101 # add\n0000", "--hex --show summary")
+      == CommandResult { stdout }
   })
 }
 
 test "a mistake is reported on the line that an editor shows it on" with scenarios {
   with_tool(() => {
-    expect summarize_hex("1101\r3101\rzz\r") == not_hex(3)
-    expect summarize_hex("1101 # one\r\n3101 # two\r\r\n3101\n\rzz\r") == not_hex(6)
+    expect run_program("1101\r3101\rzz\r", "--hex --show summary") == not_hex(3)
+    expect run_program("1101 # one\r\n3101 # two\r\r\n3101\n\rzz\r", "--hex --show summary")
+      == not_hex(6)
   })
 }
 
@@ -173,21 +183,23 @@ test "hex may begin with a byte-order mark" with scenarios {
 
     """
   with_tool(() => {
-    expect run_bytes("{mark}112a 0000", "--hex --show summary") == CommandResult { stdout }
-    expect summarize_hex("{mark}# the answer\r\n112a\r\n0000\r\n") == CommandResult { stdout }
-    expect summarize_hex(mark) == refusal("the program is empty")
+    expect run_program("{mark}112a 0000", "--hex --show summary") == CommandResult { stdout }
+    expect run_program("{mark}# the answer\r\n112a\r\n0000\r\n", "--hex --show summary")
+      == CommandResult { stdout }
+    expect run_program(mark, "--hex --show summary") == refusal("the program is empty")
   })
 }
 
 test "any other mark outside a comment is a mistake, and so is UTF-16" with scenarios {
   with_tool(() => {
-    expect summarize_hex("{mark}112a # {mark} is fine here\n{mark}0000\n") == not_ascii_hex(2)
-    expect summarize_hex("{mark}{mark}0000") == not_ascii_hex(1)
-    expect summarize_hex(" {mark}0000") == not_ascii_hex(1)
-    expect run_bytes([0xEF, 0xBB], "--hex") == not_ascii_hex(1)
-    expect run_bytes([0xEF, 0xBB, '0', '0', '0', '0'], "--hex") == not_ascii_hex(1)
-    expect run_bytes([0xFF, 0xFE, '0', 0, '0', 0, '0', 0, '0', 0], "--hex") == not_ascii_hex(1)
-    expect run_bytes([0xFE, 0xFF, 0, '0', 0, '0', 0, '0', 0, '0'], "--hex") == not_ascii_hex(1)
+    expect run_program("{mark}112a # {mark} is fine here\n{mark}0000\n", "--hex --show summary")
+      == not_ascii_hex(2)
+    expect run_program("{mark}{mark}0000", "--hex --show summary") == not_ascii_hex(1)
+    expect run_program(" {mark}0000", "--hex --show summary") == not_ascii_hex(1)
+    expect run_program([0xEF, 0xBB], "--hex") == not_ascii_hex(1)
+    expect run_program([0xEF, 0xBB, '0', '0', '0', '0'], "--hex") == not_ascii_hex(1)
+    expect run_program([0xFF, 0xFE, '0', 0, '0', 0, '0', 0, '0', 0], "--hex") == not_ascii_hex(1)
+    expect run_program([0xFE, 0xFF, 0, '0', 0, '0', 0, '0', 0, '0'], "--hex") == not_ascii_hex(1)
   })
 }
 
@@ -201,7 +213,7 @@ test "a raw program keeps bytes that look like a byte-order mark" with scenarios
 
     """
   with_tool(() => {
-    expect run_command("- --show summary", input: "{mark}0")
+    expect run_program("{mark}0", "--show summary")
       == CommandResult { exit_code: 1, stdout, stderr: text_hint }
   })
 }
@@ -210,8 +222,8 @@ test "hex may have comments of any length, but no more instructions than raw byt
   with_tool(() => {
     expect ending("11 # {"x".repeat(100_000)}\n01 0000", "--hex")
       == (0, "halted at 01, after 2 instructions")
-    expect run_bytes("0000\n".repeat(256), "--hex").exit_code == 0
-    expect run_bytes("0000\n".repeat(257), "--hex")
+    expect run_program("0000\n".repeat(256), "--hex").exit_code == 0
+    expect run_program("0000\n".repeat(257), "--hex")
       == refusal("the program has more than 256 instructions")
   })
 }
@@ -220,7 +232,7 @@ const carries_output: [u8] = embed "../examples/carries.out"
 
 test "the table has each stage's times on both machines" with scenarios {
   with_tool(() => {
-    expect run_bytes(carries_example, "--hex").stdout.bytes == carries_output
+    expect run_program(carries_example, "--hex").stdout.bytes == carries_output
   })
 }
 
@@ -248,8 +260,8 @@ test "starting values take no time, and don't count toward the limit" with scena
 
     """
   with_tool(() => {
-    expect run_command("- --hex {options}", input: "4312 0000\n") == CommandResult { stdout }
-    expect run_bytes([0x43, 0x12, 0, 0], options) == CommandResult { stdout }
+    expect run_program("4312 0000\n", "--hex {options}") == CommandResult { stdout }
+    expect run_program([0x43, 0x12, 0, 0], options) == CommandResult { stdout }
   })
 }
 
@@ -270,37 +282,36 @@ test "a bad --init is refused by name, before the program is read" with scenario
     ("[5]=1 --init [3]=1,2,3", "[5] is given a starting value twice"),
   )
   with_tool(() => {
-    expect run_command("nothing --init {option}") == refusal("--init: {message} (see --help)")
+    expect run_without_program("--init {option}") == refusal("--init: {message} (see --help)")
   })
-}
-
-fn run_assembly(text: Str, options: Str = "") -> CommandResult {
-  run_command("- --asm {options}".trim(), input: text)
 }
 
 test "assembly is run, and a mistake in it is refused" with scenarios {
   with_tool(() => {
-    expect run_assembly("set r1 10\nadd r2 r2 r1\naddi r1 -1\njnz r1 01\nstore r2 [r0]\nhalt")
-      == run_bytes(sum_to_ten)
-    expect run_assembly("halt\n0000") == refusal("line 2: expected an instruction, but found 0000")
-    expect run_assembly("# nothing\n") == refusal("the program is empty")
-    expect run_assembly("halt", "--hex") == refusal("--asm can't be used with --hex (see --help)")
+    expect run_program(
+      "set r1 10\nadd r2 r2 r1\naddi r1 -1\njnz r1 01\nstore r2 [r0]\nhalt",
+      "--asm",
+    ) == run_program(sum_to_ten)
+    expect run_program("halt\n0000", "--asm")
+      == refusal("line 2: expected an instruction, but found 0000")
+    expect run_program("# nothing\n", "--asm") == refusal("the program is empty")
+    expect run_program("halt", "--asm --hex")
+      == refusal("--asm can't be used with --hex (see --help)")
   })
 }
 
 test "the help has --asm, --init and --until" with scenarios {
   with_tool(() => {
-    help = run_command("--help").stdout
-    expect help.contains("\n  --asm ") and help.contains("\n  --init ")
-    expect help.contains("\n  --until TARGET ")
+    expect help().contains("\n  --asm ") and help().contains("\n  --init ")
+    expect help().contains("\n  --until TARGET ")
   })
 }
 
 test "an undefined label is reported only if there's no other mistake" with scenarios {
   with_tool(() => {
-    expect run_assembly("jz r0 nowhere\r\n# too big for set\r\nset r1 256\r\nbogus\r\n")
+    expect run_program("jz r0 nowhere\r\n# too big for set\r\nset r1 256\r\nbogus\r\n", "--asm")
       == refusal("line 3: expected a number from 0 to 255 (for others, use const), but found 256")
-    expect run_assembly("Loop: addi r1 1\njnz r1 loop\njz r1 gone\nhalt\n")
+    expect run_program("Loop: addi r1 1\njnz r1 loop\njz r1 gone\nhalt\n", "--asm")
       == refusal("line 2: the label loop isn't defined")
   })
 }
@@ -335,10 +346,10 @@ test "assembly with labels and consts runs as its hex does, in every view" with 
 
     """
   with_tool(() => {
-    expect run_assembly(text, "--show summary") == CommandResult { stdout }
+    expect run_program(text, "--asm --show summary") == CommandResult { stdout }
     for view in report.View.all {
-      expect run_assembly(text, "--show {view.name}")
-        == run_bytes(gcd_example, "--hex --show {view.name}")
+      expect run_program(text, "--asm --show {view.name}")
+        == run_program(gcd_example, "--hex --show {view.name}")
     }
   })
 }
@@ -359,7 +370,7 @@ test "assembly may have a byte-order mark, any line ends and a label at its end"
 
     """
   with_tool(() => {
-    expect run_assembly(text, "--show summary") == CommandResult { exit_code: 1, stdout }
+    expect run_program(text, "--asm --show summary") == CommandResult { exit_code: 1, stdout }
   })
 }
 
@@ -395,25 +406,25 @@ test "--init overrides the file for just what it names" with scenarios {
 
     """
   with_tool(() => {
-    expect run_assembly(text, "--show summary --init [17]=0,100 --init r2=3 --init [255]=0xff")
+    expect run_program(text, "--asm --show summary --init [17]=0,100 --init r2=3 --init [255]=0xff")
       == CommandResult { stdout }
   })
 }
 
 test "bad inits are refused, and so is a file with nothing else" with scenarios {
   with_tool(() => {
-    expect run_assembly("init [4] 1 2 3\nhalt\n\ninit [6] 3\n", "--init [6]=9")
+    expect run_program("init [4] 1 2 3\nhalt\n\ninit [6] 3\n", "--asm --init [6]=9")
       == refusal("line 4: [6] is given a starting value twice")
-    expect run_assembly("halt\n", "--init [254]=1,2,3")
+    expect run_program("halt\n", "--asm --init [254]=1,2,3")
       == refusal("--init: the value 3 would go past memory word 255 (see --help)")
-    expect run_assembly("start: init r1 1\n") == refusal("the program is empty")
+    expect run_program("start: init r1 1\n", "--asm") == refusal("the program is empty")
   })
 }
 
 const sort_example: [u8] = embed "../examples/sort.asm"
 
 fn sorted_memory(options: Str) -> List<Text> {
-  ran = run_bytes(sort_example, "--asm --show summary {options}")
+  ran = run_program(sort_example, "--asm --show summary {options}")
   expect ran.exit_code == 0
   ran.stdout.lines().filter(line => line.starts_with("[")).map(line => "{line}")
 }
@@ -465,12 +476,12 @@ test "--until ends the run at a label, in every view just as at its address" wit
 
     """
   with_tool(() => {
-    expect run_assembly(text, "--show summary --until double --init [1]=30")
+    expect run_program(text, "--asm --show summary --until double --init [1]=30")
       == CommandResult { exit_code: 5, stdout }
     for view in report.View.all {
       for (label, address) in [("double", "09"), ("sum", "00")] {
-        expect run_assembly(text, "--show {view.name} --until {label}")
-          == run_assembly(text, "--show {view.name} --until {address}")
+        expect run_program(text, "--asm --show {view.name} --until {label}")
+          == run_program(text, "--asm --show {view.name} --until {address}")
       }
     }
   })
@@ -496,9 +507,9 @@ test "a halt at the target isn't carried out, in hex or in raw bytes" with scena
 
     """
   with_tool(() => {
-    expect run_command("- --hex --until 03", input: "11ff 1201 4312 0000\n")
+    expect run_program("11ff 1201 4312 0000\n", "--hex --until 03")
       == CommandResult { exit_code: 5, stdout }
-    expect run_bytes([0x11, 0xFF, 0x12, 0x01, 0x43, 0x12, 0, 0], "--until 03")
+    expect run_program([0x11, 0xFF, 0x12, 0x01, 0x43, 0x12, 0, 0], "--until 03")
       == CommandResult { exit_code: 5, stdout }
   })
 }
@@ -524,7 +535,7 @@ test "--until 00 waits for the program to come back" with scenarios {
 
     """
   with_tool(() => {
-    expect run_assembly("top: addi r1 1\njz r0 top\n", "--show summary --until 00 --write 30")
+    expect run_program("top: addi r1 1\njz r0 top\n", "--asm --show summary --until 00 --write 30")
       == CommandResult { exit_code: 5, stdout }
     expect ending("{"addi r1 1\n".repeat(256)}end:", "--asm --until end")
       == (5, "reached the target at 00, after 256 instructions")
@@ -557,9 +568,9 @@ test "the target wins a tie with the limit, but a lower limit comes first" with 
 
     """
   with_tool(() => {
-    expect run_assembly(text, "--show summary --until 0A --limit 10")
+    expect run_program(text, "--asm --show summary --until 0A --limit 10")
       == CommandResult { exit_code: 5, stdout: at_target }
-    expect run_assembly(text, "--show summary --until end --limit 2")
+    expect run_program(text, "--asm --show summary --until end --limit 2")
       == CommandResult { exit_code: 3, stdout: at_limit }
   })
 }
@@ -575,8 +586,7 @@ test "a halt or a fault before the target ends the run as usual" with scenarios 
 
     """
   with_tool(() => {
-    expect run_command("- --hex --show summary --until f0", input: "112a 0000\n")
-      == CommandResult { stdout }
+    expect run_program("112a 0000\n", "--hex --show summary --until f0") == CommandResult { stdout }
 
     // Each of these targets has been fetched by the time that the machine stops.
     expect ending([0, 0, 0x11, 0x01], "--until 01") == (0, "halted at 00, after 1 instruction")
@@ -592,7 +602,7 @@ test "a badly written target is refused by name, before the program is read" wit
   shown = if word == "+1" { "\"+1\"" } else { word }  // Only a plain word goes without quotes.
   with_tool(() => {
     for format in ["", "--hex ", "--asm "] {
-      expect run_command("nothing {format}--until {word}")
+      expect run_without_program("{format}--until {word}")
         == bad_target("expected a label or two hex digits, but found {shown}")
     }
   })
@@ -600,12 +610,12 @@ test "a badly written target is refused by name, before the program is read" wit
 
 test "a short or empty address is refused, and so is a label without --asm" with scenarios {
   with_tool(() => {
-    expect run_command("- --hex --until 1", input: "112a 0000\n")
+    expect run_program("112a 0000\n", "--hex --until 1")
       == bad_target("expected a label or two hex digits, but found 1")
-    expect run_command("nothing --until=")
+    expect run_without_program("--until=")
       == bad_target("expected a label or two hex digits, but found \"\"")
     for format in ["", "--hex "] {
-      expect run_command("nothing {format}--until a")
+      expect run_without_program("{format}--until a")
         == bad_target("the label a can only be used with --asm")
     }
   })
@@ -613,13 +623,13 @@ test "a short or empty address is refused, and so is a label without --asm" with
 
 test "an undefined target is refused only if the program has no mistake" with scenarios {
   with_tool(() => {
-    expect run_assembly("set r1 1\ndone: halt\n", "--until Done")
+    expect run_program("set r1 1\ndone: halt\n", "--asm --until Done")
       == bad_target("the label Done isn't defined")
-    expect run_assembly("halt\nbogus", "--until done")
+    expect run_program("halt\nbogus", "--asm --until done")
       == refusal("line 2: expected an instruction, but found bogus")
-    expect run_assembly("jz r0 done", "--until done")
+    expect run_program("jz r0 done", "--asm --until done")
       == refusal("line 1: the label done isn't defined")
-    expect run_assembly("start:", "--until done") == refusal("the program is empty")
+    expect run_program("start:", "--asm --until done") == refusal("the program is empty")
   })
 }
 
@@ -646,7 +656,7 @@ test "hex that's run without --hex gets a hint" with scenarios {
 
     """
   with_tool(() => {
-    expect run_command("- --show summary", input: "112a 0000\n")
+    expect run_program("112a 0000\n", "--show summary")
       == CommandResult { exit_code: 1, stdout, stderr: text_hint }
   })
 }
@@ -655,8 +665,8 @@ test "assembly that's refused without --asm gets a hint, after its message" with
   text = "# Zählt bis sechzig\r\n{"\taddi r1 1\r\n".repeat(60)}\thalt\r\n"
   stderr = "unclocked: the program has more than 256 instructions\n{text_hint}"
   with_tool(() => {
-    expect run_command("- --show summary", input: text) == CommandResult { exit_code: 2, stderr }
-    expect run_bytes(sort_example) == CommandResult { exit_code: 2, stderr }
+    expect run_program(text, "--show summary") == CommandResult { exit_code: 2, stderr }
+    expect run_program(sort_example) == CommandResult { exit_code: 2, stderr }
   })
 }
 
@@ -664,9 +674,9 @@ test "assembly that's refused without --asm gets a hint, after its message" with
 fn expect_hint_only_for_text(bytes: [u8], options: Str) {
   controls = bytes.first_items(512).filter(byte => byte < 32)
   is_text = bytes.size > 0 and controls.all(byte => "\t\n\r".bytes.has(byte))
-  in_hex = run_command("- --hex {options}", input: codec.hex(bytes))
+  in_hex = run_program(codec.hex(bytes), "--hex {options}")
   expect not in_hex.stderr.contains(text_hint)
-  expect run_bytes(bytes, options)
+  expect run_program(bytes, options)
     == CommandResult { ..in_hex, stderr: in_hex.stderr + if is_text { text_hint } else { "" } }
 }
 
@@ -710,9 +720,9 @@ fn split_value(word: Str) -> Text {
 
 test "a thousands separator in a starting value is refused" with scenarios {
   with_tool(() => {
-    expect run_command("- --hex --init [0]=1,000,000", input: "0000\n")
+    expect run_program("0000\n", "--hex --init [0]=1,000,000")
       == refusal("--init: {split_value("000")} (see --help)")
-    expect run_assembly("halt\ninit [0] 1,071\n") == refusal("line 2: {split_value("071")}")
+    expect run_program("halt\ninit [0] 1,071\n", "--asm") == refusal("line 2: {split_value("071")}")
   })
 }
 
@@ -735,7 +745,8 @@ test "other leading zeros are still allowed, and 1,500 is still two values" with
 
     """
   with_tool(() => {
-    expect run_assembly(text, "--show summary --init [8]=050,0,100") == CommandResult { stdout }
+    expect run_program(text, "--asm --show summary --init [8]=050,0,100")
+      == CommandResult { stdout }
   })
 }
 
@@ -749,9 +760,9 @@ test "a number with separators is refused at its first group that begins with 0"
 ) with scenarios {
   written = groups.map(group => group.zero_pad(3))
   with_tool(() => {
-    in_option = run_assembly("halt", "--init [7]={leading},{written.join(",")}")
+    in_option = run_program("halt", "--asm --init [7]={leading},{written.join(",")}")
     for separator in [",", " ", "\t", ", "] {
-      in_file = run_assembly("halt\ninit [7] {leading}{separator}{written.join(separator)}")
+      in_file = run_program("halt\ninit [7] {leading}{separator}{written.join(separator)}", "--asm")
       if written.first_where(group => group.starts_with("0")) is some(group) {
         expect in_option == refusal("--init: {split_value(group)} (see --help)")
         expect in_file == refusal("line 2: {split_value(group)}")
@@ -766,17 +777,17 @@ test "a number with separators is refused at its first group that begins with 0"
 test "a separator is named as the mistake even where no second value fits" with scenarios {
   place = each("r1", "[255]")
   with_tool(() => {
-    expect run_command("nothing --init {place}=1,071")
+    expect run_without_program("--init {place}=1,071")
       == refusal("--init: {split_value("071")} (see --help)")
-    expect run_assembly("init {place} 1,071") == refusal("line 1: {split_value("071")}")
+    expect run_program("init {place} 1,071", "--asm") == refusal("line 1: {split_value("071")}")
   })
 }
 
 test "a message gives the code of a character that can't be seen" with scenarios {
   with_tool(() => {
-    expect run_assembly("set r1 1\n{mark}halt\n")
+    expect run_program("set r1 1\n{mark}halt\n", "--asm")
       == refusal("line 2: expected an instruction, but found \"{mark}halt\"; U+FEFF is not ASCII")
-    expect run_command("nothing --init 'r1=5\u{A0}'") == refusal(
+    expect run_without_program("--init 'r1=5\u{A0}'") == refusal(
       "--init: expected {a_value}, but found \"5\u{A0}\"; U+00A0 is not ASCII (see --help)"
     )
   })
@@ -784,7 +795,7 @@ test "a message gives the code of a character that can't be seen" with scenarios
 
 test "a mistake in hex says if its byte is not ASCII" with scenarios {
   with_tool(() => {
-    expect run_command("- --hex", input: "112a # café\n1201\u{A0}0000\n") == not_ascii_hex(2)
+    expect run_program("112a # café\n1201\u{A0}0000\n", "--hex") == not_ascii_hex(2)
   })
 }
 
@@ -797,7 +808,7 @@ test "--init and --until give the code of a character outside ASCII" (stray: Not
   inits = ["r{word}=1", "r1={word}", "r1=1,{word}", "[0]=1,{word}", "[255]=1,{word}"]
   with_tool(() => {
     for option in inits.map(init => "--init '{init}'") + ["--until '{word}'"] {
-      ran = run_command("nothing {option}")
+      ran = run_without_program(option)
       expect ran.exit_code == 2 and ran.stderr.ends_with("; U+{code} is not ASCII (see --help)\n")
     }
   })
@@ -805,7 +816,7 @@ test "--init and --until give the code of a character outside ASCII" (stray: Not
 
 test "a byte of an argument that isn't UTF-8 counts as U+FFFD" with scenarios {
   with_tool(() => {
-    expect run_command("nothing --until '{system.decode_file_name(['a', 0xA0])}'") == bad_target(
+    expect run_without_program("--until '{system.decode_file_name(['a', 0xA0])}'") == bad_target(
       "expected a label or two hex digits, but found \"a\\x\{a0}\"; U+FFFD is not ASCII"
     )
   })
@@ -823,7 +834,7 @@ test "a mean chain of exactly 0.95 is printed as 1.0" with scenarios {
 
     """
   with_tool(() => {
-    expect run_command("- --hex --show summary --limit 40 --init r1=4", input: "3101 e000\n")
+    expect run_program("3101 e000\n", "--hex --show summary --limit 40 --init r1=4")
       == CommandResult { exit_code: 3, stdout }
   })
 }
@@ -840,7 +851,7 @@ test "a speedup of exactly 3.175 is printed as 3.18" with scenarios {
 
     """
   with_tool(() => {
-    expect run_command("- --hex --show summary --limit 253 --init r1=3", input: "3101 e000\n")
+    expect run_program("3101 e000\n", "--hex --show summary --limit 253 --init r1=3")
       == CommandResult { exit_code: 3, stdout }
   })
 }
