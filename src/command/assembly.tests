@@ -82,6 +82,20 @@ test "an undefined label is reported only if there's no other mistake" with scen
   })
 }
 
+test "a const that doesn't fit is refused on its line" with scenarios {
+  with_tool(() => {
+    expect run_program("halt\n" + "const r1 -1\n".repeat(64), "--asm")
+      == refusal("line 65: with this const, the program has more than 256 instructions")
+  })
+}
+
+test "a mistake comes before a long word that follows it" with scenarios {
+  with_tool(() => {
+    expect run_program("halt\napend r1 {"0".repeat(100)}\n", "--asm")
+      == refusal("line 2: expected an instruction, but found apend")
+  })
+}
+
 test "a message gives the code of a character that can't be seen" with scenarios {
   with_tool(() => {
     expect run_program("set r1 1\n{mark}halt\n", "--asm")

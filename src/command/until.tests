@@ -162,6 +162,44 @@ test "a halt or a fault before the target ends the run as usual" with scenarios 
   })
 }
 
+test "a target that's only fetched to be dropped is never reached" with scenarios {
+  text = """
+    init r1 7
+            store r1 [r1]
+            load r2 [r1]
+            jz r2 skip
+            jnz r2 end
+    skip:   store r1 [r0]
+    end:    halt
+
+    """
+  stdout = """
+                                     | self-timed: finished at, in ns  | clocked: finished at, in ns
+    at  instruction      color carry |   fetch  decode execute   write |   fetch  decode execute   write | effect
+    00  store r1 [r1]    red         |      10      18      24      42 |      38      76     114     152 | [7] = 7
+    01  load r2 [r1]     red         |      22      30      36      60 |      76     114     152     190 | r2 = [7]
+    02  jz r2 04         red         |      34      42      66      72 |     114     152     228     266 | not taken
+    03  jnz r2 05        red         |      46      70      76      82 |     152     228     266     304 | taken
+    04  store r1 [r0]    red         |      74      82      88         |                                 | dropped
+    05  halt             red         |      86      94     100         |                                 | dropped
+    06  (past the end)   red         |      98     106     112         |                                 | dropped
+    05  halt             blue        |     110     118     124     130 |     304     342     380     418 | halt
+
+    halted at 05, after 5 instructions
+    r1 = 7
+    r2 = 7
+    [7] = 7
+
+    self-timed  130 ns, with 3 stale instructions dropped
+    clocked     418 ns, in 11 cycles of 38 ns
+    speedup     3.22
+
+    """
+  with_tool(() => {
+    expect run_program(text, "--asm --branch 20 --until skip") == CommandResult { stdout }
+  })
+}
+
 test "a badly written target is refused by name, before the program is read" with scenarios {
   word = each("1", "100", "0x05", "1g", "-1", "+1", "-x", "a-b", "x".repeat(33))
   shown = if word == "+1" { "\"+1\"" } else { word }  // Only a plain word goes without quotes.
@@ -186,6 +224,13 @@ test "a short or empty address is refused, and so is a label without --asm" with
   })
 }
 
+test "a label without --asm is refused before a mistake in the program" with scenarios {
+  with_tool(() => {
+    expect run_program("zz\n", "--hex --until done")
+      == bad_target("the label done can only be used with --asm")
+  })
+}
+
 test "an undefined target is refused only if the program has no mistake" with scenarios {
   with_tool(() => {
     expect run_program("set r1 1\ndone: halt\n", "--asm --until Done")
@@ -195,6 +240,14 @@ test "an undefined target is refused only if the program has no mistake" with sc
     expect run_program("jz r0 done", "--asm --until done")
       == refusal("line 1: the label done isn't defined")
     expect run_program("start:", "--asm --until done") == refusal("the program is empty")
+  })
+}
+
+test "--until gives the code of a character that can't be seen" with scenarios {
+  with_tool(() => {
+    expect run_program("done: halt\n", "--asm --until 'done\u{A0}'") == bad_target(
+      "expected a label or two hex digits, but found \"done\u{A0}\"; U+00A0 is not ASCII"
+    )
   })
 }
 
