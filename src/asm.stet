@@ -1,6 +1,7 @@
 // Splits assembly into labels and lines of words for the assembler, keeping only so much of one
 // line.
-import ./assembler { Assembler, Image }
+import ./assembler { Assembler }
+import ./image { Image }
 import ./instruction { address_count }
 import ./syntax { BadLine, Mistake }
 
@@ -10,7 +11,7 @@ const max_word_size = 80
 // The longest line that's right is an `init` of all of memory.
 const max_words = 2 + address_count
 
-// Takes the characters that a source.Scanner finds.
+// Takes the characters that source.scan finds.
 pub type Parser {
   word: List<u8> = [],
   earlier_words: List<Text> = [],

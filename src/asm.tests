@@ -1,17 +1,10 @@
 import codec
 import ./assembly_model { modeled_assembly }
-import ./source { Scanner }
-
-const mark = "\u{FEFF}"
+import ./formats { read_assembly }
+import ./sample_texts { NotAscii, PieceSize, Pieces, mark }
 
 fn assemble(text: [u8], piece_size: Size = 4096) -> Image {
-  var scanner = Scanner.new(), parser = Parser.new()
-  for piece in text.chunks(piece_size) {
-    scanner.add(piece, (character, line_number) => parser.add(character, line_number))
-  }
-
-  scanner.finish((character, line_number) => parser.add(character, line_number))
-  parser.finish()
+  read_assembly(Pieces { rest: text, piece_size })
 }
 
 // Returns the program in hex, or the message for its mistake.
@@ -81,8 +74,6 @@ test "a long word is named by how it begins, unless there's a mistake before it"
   expect outcome("apend r1 {long}") == "line 1: expected an instruction, but found apend"
   expect outcome("halt 1{" 2".repeat(1000)}") == "line 1: expected nothing more, but found 1"
 }
-
-type NotAscii = Char where Int(it) > 127
 
 // Between them, these lead to every message that can quote a character outside ASCII.
 const lines_to_spoil: List<Text> = [
@@ -293,7 +284,6 @@ type Statement =
 
 data Line { label: Few?, statement: Statement, has_comment: Bool, end: LineEnd }
 type Lines = List<Line> where it.size <= 10
-type PieceSize = Int where 1 <= it <= 9
 
 table LineEnd | spelling: Str {
   lf          | "\n"

@@ -1,20 +1,11 @@
 // Turns lines of assembly into a program's bytes and starting values.
+import ./image { Image }
 import ./inits { Inits }
 import ./instruction { Address, Instruction, Operation, Register, address_count }
 import ./state { Registers, evaluate }
-import ./syntax { BadLine, Mistake, Target, Words }
+import ./syntax { BadLine, Mistake, Words }
 
 const max_labels = 1000
-
-// What a program's file comes to. Only assembly has inits and labels.
-pub data Image { bytes: List<u8>, inits: Inits = Inits.new(), labels: Map<Text, Address> = Map() }
-
-pub fn Image.address_of(self, target: Target) -> Address {
-  match target {
-    :address(address) => address
-    :label(name) => @labels.get(name) else fail Mistake.undefined_label(name)
-  }
-}
 
 pub type Assembler {
   code: List<u16> = [],

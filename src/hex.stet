@@ -10,7 +10,7 @@ pub NotHex is Shown {
   }
 }
 
-// Takes the characters that a source.Scanner finds.
+// Takes the characters that source.scan finds.
 pub type Parser { pub readonly bytes: List<u8> = [], high_digit: Digit? = none }
   // However long the text is, no more than a program's worth is kept.
   claim @bytes.size <= max_bytes

@@ -1,16 +1,9 @@
 import codec
-import ./source { Scanner }
-
-const mark = "\u{FEFF}"
+import ./formats { read_hex }
+import ./sample_texts { PieceSize, Pieces, mark }
 
 fn parse(text: [u8], piece_size: Size = 4096) -> List<u8> {
-  var scanner = Scanner.new(), parser = Parser.new()
-  for piece in text.chunks(piece_size) {
-    scanner.add(piece, (character, line_number) => parser.add(character, line_number))
-  }
-
-  scanner.finish((character, line_number) => parser.add(character, line_number))
-  parser.bytes
+  read_hex(Pieces { rest: text, piece_size })
 }
 
 expect parse("110a 42 21\r\n\n\tF101# jnz 00\n# 1234\n0000")
@@ -83,7 +76,6 @@ table Token | spelling: Str {
 }
 
 type Tokens = List<Token> where it.size <= 40
-type PieceSize = Int where 1 <= it <= 9
 
 test "it doesn't matter where the pieces end" (tokens: Tokens, piece_size: PieceSize) {
   expect_plain_answer(tokens.map(token => token.spelling).join(""), piece_size)

@@ -3,16 +3,14 @@
 // Runs a program on a self-timed processor, and prints its timings beside a clocked one's.
 import cli
 import io
-import ./asm
-import ./assembler { Image }
 import ./delays { Delay, Delays, StageDelay }
 import ./emulator { Limit }
-import ./hex
+import ./formats { Format, read_image }
+import ./image { Image }
 import ./inits { Inits, value_at }
 import ./instruction { Address }
-import ./program { Program, StartingValues }
+import ./program { Program }
 import ./report
-import ./source { Scanner }
 import ./syntax { Mistake, Place, Target }
 
 const standard = Delays {}
@@ -43,6 +41,10 @@ Options is cli.Cli {
   file as "PROGRAM", init as "--init PLACE=VALUES", show as "--show", until as "--until TARGET"
 }
 
+fn Options.format(self) -> Format {
+  if @asm { :assembly } else if @hex { :hex } else { :raw }
+}
+
 fn Options.timing(self) -> Delays {
   Delays {
     fetch: @fetch,
@@ -59,7 +61,7 @@ fn Options.timing(self) -> Delays {
 fn Options.target(self) -> Target? {
   word = (try @until).text()
   target = syntax.target(word) else fail Mistake.wrong_word(:target, word)
-  if target is :label(name) and not @asm { fail Mistake.label_without_asm(name) }
+  if target is :label(name) and @format() != :assembly { fail Mistake.label_without_asm(name) }
   target
 }
 
@@ -74,40 +76,8 @@ table Exit       | code: u8 {
 
 // Returns the program, and the target's address in it. The program's own mistakes come first.
 fn load_program(image: Image, overrides: Inits, target: Target?) -> (Program, Address?) {
-  code = Program.load(image.bytes, overrides.applied_to(image.inits.applied_to(StartingValues {})))
+  code = image.load(overrides)
   (code, target.map(named => image.address_of(named)))
-}
-
-fn read_image(options: Options) -> Image {
-  input = io.reader_or_stdin(options.file.path())
-  if options.asm { return read_assembly(input) }
-  if options.hex { return Image { bytes: read_hex(input) } }
-  Image { bytes: read_raw(input) }
-}
-
-// Stops one byte past the longest program, which is enough for loading to refuse it.
-fn read_raw(take input: io.Reader) -> List<u8> {
-  enough = program.max_bytes + 1
-  _ = input.fill(enough)
-  copy input.buffered().first_items(enough)
-}
-
-fn read_hex(take input: io.Reader) -> List<u8> {
-  var parser = hex.Parser.new()
-  scan(input, (character, line_number) => parser.add(character, line_number))
-  parser.bytes
-}
-
-fn read_assembly(take input: io.Reader) -> Image {
-  var parser = asm.Parser.new()
-  scan(input, (character, line_number) => parser.add(character, line_number))
-  parser.finish()
-}
-
-fn scan<E>(take input: io.Reader, emit: fn(u8, Int) fails E) {
-  var scanner = Scanner.new()
-  for piece in take input { scanner.add(piece, emit) }
-  scanner.finish(emit)
 }
 
 spec fn Options.asks_for(self, timing: Delays, limit: Limit) -> Bool {
@@ -140,7 +110,7 @@ fn main() -> u8 {
   // Its target is the address that was read, or the one that the file gives that label.
   claim before emulator.run(_, _, _, given, _) {
     any Options.target(_) returned asked {
-      any read_image(_) returned image {
+      any read_image(_, _) returned image {
         given == match asked {
           none => none
           some(:address(address)) => some(address)
@@ -153,7 +123,7 @@ fn main() -> u8 {
   // The program is the file's bytes, whatever it was written in. Each register and word starts with
   // its value from --init, or else from the file, or else with zero.
   claim before Program.load(bytes, start) {
-    any read_image(_) returned image {
+    any read_image(_, _) returned image {
       any Inits.from_options(_) returned overriding {
         bytes == image.bytes and every place: Place {
           value_at(start, place) == (overriding.get(place) else image.inits.get(place) else 0)
@@ -172,9 +142,12 @@ fn main() -> u8 {
   }
 
   target = options.target() catch e { return refuse_target(e) }
-  image = read_image(options) catch e { return io.report(Exit.bad_input.code, "unclocked: {e}") }
+  image = read_image(io.reader_or_stdin(options.file.path()), options.format()) catch e {
+    return io.report(Exit.bad_input.code, "unclocked: {e}")
+  }
+
   exit_code = load_and_run(options, image, overrides, target)
-  if not (options.hex or options.asm) and program.looks_like_text(image.bytes) { hint_about_text() }
+  if options.format() == :raw and program.looks_like_text(image.bytes) { hint_about_text() }
   exit_code
 }
 

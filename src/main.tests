@@ -2,6 +2,7 @@
 // subject. What only one of them needs is at the top of that file.
 import system
 import server/scenarios { CommandResult, run_command, write_file }
+import ./sample_texts { NotAscii }
 
 // Adds up the numbers from ten down to one, and stores the sum.
 pub const sum_to_ten: List<u8> = [
@@ -10,10 +11,6 @@ pub const sum_to_ten: List<u8> = [
 
 pub const gcd_example: [u8] = embed "../examples/gcd.hex"
 pub const sort_example: [u8] = embed "../examples/sort.asm"
-
-pub const mark = "\u{FEFF}"
-
-pub type NotAscii = Char where Int(it) > 127
 
 pub fn with_tool(scene: fn()) { scenarios.run(main, autostart: false, scene) }
 

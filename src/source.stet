@@ -2,8 +2,16 @@
 
 const byte_order_mark: [u8; 3] = [0xEF, 0xBB, 0xBF]
 
+// Calls `emit` with each character of code and its line's number, and with an LF wherever a # or a
+// line end stops the code. A piece of the text may end anywhere.
+pub fn scan<Pieces: Iterator of List<u8>, E>(take text: Pieces, emit: fn(u8, Int) fails E) {
+  var scanner = Scanner {}
+  for piece in take text { scanner.add(piece, emit) }
+  scanner.finish(emit)
+}
+
 // Takes the text a piece at a time and keeps none of it, so comments can be of any length.
-pub type Scanner {
+type Scanner {
   mark_position: MarkPosition? = 0,  // This is none once the text is past where a mark could be.
   is_in_comment: Bool = false,
   is_after_cr: Bool = false,
@@ -12,11 +20,7 @@ pub type Scanner {
 
 type MarkPosition = Int where 0 <= it < byte_order_mark.size
 
-pub fn Scanner.new() -> Scanner { Scanner {} }
-
-// Calls `emit` with each character of code and its line's number, and with an LF wherever a # or a
-// line end stops the code. A piece may end anywhere.
-pub fn Scanner.add<E>(edit self, piece: [u8], emit: fn(u8, Int) fails E) {
+fn Scanner.add<E>(edit self, piece: [u8], emit: fn(u8, Int) fails E) {
   // No comment outlasts its line: after a line end, it takes a new # to be in one.
   claim if succeeds and @is_in_comment {
     every at in 0..piece.size {
@@ -50,7 +54,7 @@ pub fn Scanner.add<E>(edit self, piece: [u8], emit: fn(u8, Int) fails E) {
 }
 
 // Ends the last line, which needn't have a line end.
-pub fn Scanner.finish<E>(edit self, emit: fn(u8, Int) fails E) {
+fn Scanner.finish<E>(edit self, emit: fn(u8, Int) fails E) {
   @end_mark(emit)
   emit('\n', @line_number)
 }

@@ -1,7 +1,8 @@
 // Programs that are given with --asm, and their mistakes.
 import server/scenarios { CommandResult }
-import ../main { gcd_example, mark, refusal, run_program, sum_to_ten, with_tool }
+import ../main { gcd_example, refusal, run_program, sum_to_ten, with_tool }
 import ../report
+import ../sample_texts { mark }
 
 test "assembly is run, and a mistake in it is refused" with scenarios {
   with_tool(() => {

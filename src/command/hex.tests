@@ -1,6 +1,7 @@
 // Programs that are given with --hex, and their mistakes.
 import server/scenarios { CommandResult }
-import ../main { ending, mark, refusal, run_program, sum_to_ten, with_tool }
+import ../main { ending, refusal, run_program, sum_to_ten, with_tool }
+import ../sample_texts { mark }
 
 fn not_hex(line_number: Int) -> CommandResult {
   refusal("line {line_number}: expected pairs of hex digits, or a # comment")

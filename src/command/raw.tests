@@ -1,8 +1,9 @@
 // Programs that are given as raw bytes, and the hint for those that look like text.
 import codec
 import server/scenarios { CommandResult }
-import ../main { mark, refusal, run_program, run_without_program, sort_example, with_tool }
+import ../main { refusal, run_program, run_without_program, sort_example, with_tool }
 import ../report
+import ../sample_texts { mark }
 
 const text_hint = "unclocked: this looks like text, so you may have meant --hex or --asm\n"
 

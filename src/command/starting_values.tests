@@ -1,8 +1,7 @@
 // Starting values, from --init and from a file's init lines, and their mistakes.
 import server/scenarios { CommandResult }
-import ../main {
-  NotAscii, expect_code_in_options, refusal, run_program, run_without_program, with_tool,
-}
+import ../main { expect_code_in_options, refusal, run_program, run_without_program, with_tool }
+import ../sample_texts { NotAscii }
 
 const a_value = "a value from -2147483648 to 4294967295"
 const a_place = "a register from r0 to r15, or a memory word from [0] to [255]"

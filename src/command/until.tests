@@ -2,9 +2,10 @@
 import system
 import server/scenarios { CommandResult }
 import ../main {
-  NotAscii, ending, expect_code_in_options, refusal, run_program, run_without_program, with_tool,
+  ending, expect_code_in_options, refusal, run_program, run_without_program, with_tool,
 }
 import ../report
+import ../sample_texts { NotAscii }
 
 fn bad_target(message: Str) -> CommandResult { refusal("--until: {message} (see --help)") }
 
