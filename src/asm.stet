@@ -3,7 +3,7 @@
 import ./assembler { Assembler }
 import ./image { Image }
 import ./instruction { address_count }
-import ./syntax { BadLine, Mistake }
+import ./mistake { BadLine, Mistake }
 
 // No word that's right comes near this. It's how much of a wrong one is kept for its message.
 const max_word_size = 80
@@ -62,7 +62,7 @@ fn Parser.end_word(edit self, line_number: Int) {
 
 fn Parser.refuse_long_word(edit self, line_number: Int) {
   word = "{@word.trim_partial_char().utf8_lossy()}..."
-  if @earlier_words.is_empty() { fail Mistake.long_word(word) }
+  if @earlier_words.is_empty() { fail Mistake(:long_word, word) }
   @refuse_line(word, line_number)
 }
 

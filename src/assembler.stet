@@ -2,10 +2,10 @@
 import ./image { Image }
 import ./inits { Inits }
 import ./instruction { Address, Instruction, Operation, Register, address_count }
+import ./mistake { BadLine, Mistake }
 import ./state { Registers, evaluate }
-import ./syntax { BadLine, Mistake, Words }
-
-const max_labels = 1000
+import ./syntax { max_labels }
+import ./words { Words }
 
 pub type Assembler {
   code: List<u16> = [],
@@ -22,9 +22,9 @@ type LabelUse { name: Text, jump: Address, line_number: Int }
 pub fn Assembler.new() -> Assembler { Assembler {} }
 
 pub fn Assembler.add_label(edit self, name: Str) {
-  if not syntax.is_name(name) { fail Mistake.bad_label(name) }
-  if @labels.has(name) { fail Mistake.repeated_label(name) }
-  if @labels.size == max_labels { fail Mistake.too_many_labels(name) }
+  if not syntax.is_name(name) { fail Mistake(:bad_label, name) }
+  if @labels.has(name) { fail Mistake(:repeated_label, name) }
+  if @labels.size == max_labels { fail Mistake(:too_many_labels, name) }
   @labels[name] = @next_address()
 }
 
@@ -62,7 +62,7 @@ fn Assembler.add_jump(edit self, mnemonic: Str, edit words: Words, line_number: 
 }
 
 fn Assembler.push(edit self, mnemonic: Str, given: Instruction) {
-  if @code.size == address_count { fail Mistake.too_many_instructions(mnemonic) }
+  if @code.size == address_count { fail Mistake(:too_many_instructions, mnemonic) }
   @code.push(given.encode())
 }
 
@@ -106,7 +106,7 @@ fn read_instruction(mnemonic: Str, edit words: Words) -> Instruction {
     "illegal" => :illegal(words.next(:illegal_word, syntax.illegal_word))
     else => {
       operation = Operation.all.first_where(known => instruction.mnemonic(known) == mnemonic)
-        else fail Mistake.wrong_word(:mnemonic, mnemonic)
+        else fail Mistake(:wrong_word(:mnemonic), mnemonic)
       target = read_register(edit words)
       :compute(operation, target, read_register(edit words), read_register(edit words))
     }
@@ -119,8 +119,10 @@ pub fn Assembler.finish(self) -> Image {
   var bytes = List<u8>()
   for word in @code { bytes.put_be16(word) }
   for use in @label_uses {
-    bytes[2 * Int(use.jump) + 1] = @labels.get(use.name)
-      else fail BadLine { line_number: use.line_number, mistake: :undefined_label(use.name) }
+    bytes[2 * Int(use.jump) + 1] = @labels.get(use.name) else fail BadLine {
+      line_number: use.line_number,
+      mistake: Mistake(:undefined_label, use.name),
+    }
   }
 
   Image { bytes, inits: @inits, labels: @labels }

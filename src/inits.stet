@@ -1,7 +1,9 @@
 // The starting values that a file, or the command line, asks for.
 import ./instruction { address_count, register_count }
+import ./mistake { BadOption, Mistake }
 import ./program { StartingValues }
-import ./syntax { Mistake, Place, Words }
+import ./syntax { Place }
+import ./words { Words }
 
 pub type Inits {
   registers: [u32?; register_count] = [none; register_count],
@@ -24,7 +26,7 @@ fn Inits.give(edit self, place: Place, value: u32) {
     @get(other) == if succeeds and other == place { some(value) } else { (old self).get(other) }
   }
 
-  if @get(place) is not none { fail Mistake.given_twice(place) }
+  if @get(place) is not none { fail Mistake(:given_twice(place)) }
   match place {
     :register(register) => @registers[register] = value
     :memory(address) => @memory[address] = value
@@ -36,9 +38,9 @@ pub fn Inits.add(edit self, edit words: Words) {
   var place = words.next(:place, syntax.place)
   @give(place, words.next(:value, syntax.value))
   while words.peek() is some(word) {
-    if syntax.looks_split_off(word) { fail Mistake.split_value(word) }
-    :memory(address) = place else fail Mistake.extra_word(word)
-    place = :memory(address.checked_add(1) else fail Mistake.past_memory(word))
+    if syntax.looks_split_off(word) { fail Mistake(:split_value, word) }
+    :memory(address) = place else fail Mistake(:extra_word, word)
+    place = :memory(address.checked_add(1) else fail Mistake(:past_memory, word))
     @give(place, words.next(:value, syntax.value))
   }
 }
@@ -49,7 +51,7 @@ pub fn Inits.from_options(options: [(Text, Text)]) -> Inits {
   for (place, values) in options {
     items = [place] + values.split(',').map(value => "{value}")
     var words = Words.new(items)
-    inits.add(edit words)
+    inits.add(edit words) catch mistake { fail BadOption { option: :init, mistake } }
   }
 
   inits

@@ -25,7 +25,8 @@ test "options give the values that they name, unless one repeats or doesn't fit"
   var expected = base.registers[..] + base.memory[..]
   positions = named.map(pair => pair.0)
   if Set.of(positions).size < positions.size or positions.any(at => at >= expected.size) {
-    expect Inits.from_options(options) fails :given_twice(_) | :past_memory(_)
+    expect Inits.from_options(options) fails BadOption(bad)
+      and bad.mistake.problem is :given_twice(_) | :past_memory
     return
   }
 
@@ -36,12 +37,13 @@ test "options give the values that they name, unless one repeats or doesn't fit"
 
 test "zero is a value like any other" {
   place = each("r15", "[255]")
-  expect Inits.from_options([(place, "0"), (place, "0")]) fails :given_twice(_)
+  expect Inits.from_options([(place, "0"), (place, "0")]) fails BadOption(bad)
+    and bad.mistake.problem is :given_twice(_)
   base = Inits.from_options([(place, "1")]).applied_to(StartingValues {})
   expect Inits.from_options([(place, "0")]).applied_to(base) == StartingValues {}
 }
 
 test "an option has no spaces" {
   option = each((" r1", "1"), ("r1 ", "1"), ("r1", " 1"), ("[1]", "1 2"), ("[1]", "1, 2"))
-  expect Inits.from_options([option]) fails :wrong_word(_, _)
+  expect Inits.from_options([option]) fails BadOption(bad) and bad.mistake.problem is :wrong_word(_)
 }

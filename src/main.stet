@@ -9,9 +9,10 @@ import ./formats { Format, read_image }
 import ./image { Image }
 import ./inits { Inits, value_at }
 import ./instruction { Address }
+import ./mistake { BadOption, Mistake }
 import ./program { Program }
 import ./report
-import ./syntax { Mistake, Place, Target }
+import ./syntax { Place, Target }
 
 const standard = Delays {}
 
@@ -60,8 +61,12 @@ fn Options.timing(self) -> Delays {
 
 fn Options.target(self) -> Target? {
   word = (try @until).text()
-  target = syntax.target(word) else fail Mistake.wrong_word(:target, word)
-  if target is :label(name) and @format() != :assembly { fail Mistake.label_without_asm(name) }
+  target = syntax.target(word)
+    else fail BadOption { option: :until, mistake: Mistake(:wrong_word(:target), word) }
+  if target is :label(name) and @format() != :assembly {
+    fail BadOption { option: :until, mistake: Mistake(:label_without_asm, name) }
+  }
+
   target
 }
 
@@ -88,9 +93,7 @@ spec fn Options.asks_for(self, timing: Delays, limit: Limit) -> Bool {
     and (timing.handshake, timing.branch) == (@handshake, @branch)
 }
 
-fn refuse_target(mistake: Mistake) -> u8 {
-  cli.report(cli.invalid("unclocked", "--until: {mistake.text_for_option()}"))
-}
+fn refuse_option(bad: BadOption) -> u8 { cli.report(cli.invalid("unclocked", "{bad}")) }
 
 fn hint_about_text() uses Log {
   Log.line("unclocked: this looks like text, so you may have meant --hex or --asm")
@@ -137,11 +140,9 @@ fn main() -> u8 {
   claim every load_and_run(_, _, _, _) returned exit_code { result == exit_code }
 
   options = cli.read<Options>("unclocked") catch e { return cli.report(e) }
-  overrides = Inits.from_options(options.init) catch e {
-    return cli.report(cli.invalid("unclocked", "--init: {e.text_for_option()}"))
-  }
+  overrides = Inits.from_options(options.init) catch e { return refuse_option(e) }
 
-  target = options.target() catch e { return refuse_target(e) }
+  target = options.target() catch e { return refuse_option(e) }
   image = read_image(io.reader_or_stdin(options.file.path()), options.format()) catch e {
     return io.report(Exit.bad_input.code, "unclocked: {e}")
   }
@@ -153,7 +154,7 @@ fn main() -> u8 {
 
 fn load_and_run(options: Options, image: Image, overrides: Inits, target: Target?) -> u8 {
   (code, until) = load_program(image, overrides, target) catch e {
-    if e is Mistake(mistake) { return refuse_target(mistake) }
+    if e is BadOption(bad) { return refuse_option(bad) }
     return io.report(Exit.bad_input.code, "unclocked: {e}")
   }
 

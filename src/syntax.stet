@@ -1,113 +1,14 @@
-// Reads the words of a line of assembly, or of an option, and says what's wrong with them.
-import system
+// How each kind of word is written, in assembly and in options.
 import ./instruction { Address, Register }
 
 const max_number_size = 32
-const max_name_size = 32
-
-pub table Kind | description: LogLine {
-  mnemonic     | "an instruction"
-  register     | "a register from r0 to r15"
-  pointer      | "a register in brackets, from [r0] to [r15]"
-  byte         | "a number from 0 to 255"
-  set_byte     | "a number from 0 to 255 (for others, use const)"
-  signed_byte  | "a number from -128 to 127"
-  target       | "a label or two hex digits"
-  illegal_word | "four hex digits that are an illegal word"
-  place        | "a register from r0 to r15, or a memory word from [0] to [255]"
-  value        | "a value from -2147483648 to 4294967295"
-}
-
-pub type Mistake =
-  | wrong_word(expected: Kind, word: Text)
-  | missing_word(expected: Kind, so_far: Text)
-  | extra_word(Text)
-  | long_word(Text)
-  | too_many_instructions(mnemonic: Text)
-  | bad_label(Text)
-  | repeated_label(Text)
-  | undefined_label(Text)
-  | label_without_asm(Text)
-  | too_many_labels(Text)
-  | given_twice(Place)
-  | past_memory(word: Text)
-  | split_value(word: Text)
-
-pub Mistake is Shown {
-  fn text(self) -> LogLine { "{@complaint()}{note_on_ascii(@quoted())}" }
-}
-
-// An argument's bytes that aren't UTF-8 arrive as stand-in characters, whose codes would mislead.
-pub fn Mistake.text_for_option(self) -> LogLine {
-  "{@complaint()}{note_on_ascii(system.raw_name_bytes(@quoted()))}"
-}
-
-fn Mistake.complaint(self) -> LogLine {
-  match self {
-    :wrong_word(expected, word) => "expected {expected.description}, but found {word}"
-    :missing_word(expected, so_far) => "after {so_far}, expected {expected.description}"
-    :extra_word(word) => "expected nothing more, but found {word}"
-    :long_word(word) => "the word {word} is too long"
-    :too_many_instructions(mnemonic) =>
-      "with this {mnemonic}, the program has more than 256 instructions"
-    :bad_label(name) => "the label {name} must be 1 to {max_name_size} ASCII letters, digits or underscores, and can't begin with a digit or be two hex digits"
-    :repeated_label(name) => "the label {name} is defined twice"
-    :undefined_label(name) => "the label {name} isn't defined"
-    :label_without_asm(name) => "the label {name} can only be used with --asm"
-    :too_many_labels(name) => "with {name}, the program has more than 1,000 labels"
-    :given_twice(:register(register)) => "r{register} is given a starting value twice"
-    :given_twice(:memory(address)) => "[{address}] is given a starting value twice"
-    :past_memory(word) => "the value {word} would go past memory word 255"
-    :split_value(word) => "the value {word} looks like part of the one before it, but numbers have no thousands separators"
-  }
-}
-
-fn Mistake.quoted(self) -> Str {
-  match self {
-    :wrong_word(_, word) | :missing_word(_, word) | :extra_word(word) | :long_word(word) => word
-    :too_many_instructions(word) | :past_memory(word) | :split_value(word) => word
-    :bad_label(name) | :repeated_label(name) | :undefined_label(name) => name
-    :label_without_asm(name) | :too_many_labels(name) => name
-    :given_twice(_) => ""
-  }
-}
-
-// Names the first character outside ASCII, since it may be invisible or look like another.
-fn note_on_ascii(quoted: [u8]) -> LogLine {
-  first =
-    quoted.utf8_lossy().char_list().first_where(character => Int(character) > 127) else return ""
-  "; U+{Int(first).hex(4).upper_ascii()} is not ASCII"
-}
-
-pub data BadLine { line_number: Int, mistake: Mistake }
-
-pub BadLine is Shown {
-  fn text(self) -> LogLine { "line {@line_number}: {@mistake}" }
-}
+pub const max_name_size = 32
+pub const max_labels = 1000
 
 // Something that can be given a starting value.
 pub type Place = register(Register) | memory(Address)
 
 pub type Target = address(Address) | label(Text)
-
-// The words of one line, which are read from left to right.
-pub type Words { items: [Text], position: Size = 0 }
-
-pub fn Words.new(items: [Text]) -> Words { Words { items } }
-
-pub fn Words.peek(self) -> read Text? { @items.get(@position) }
-
-// Returns what `parse` makes of the next word, which has to be of the expected kind.
-pub fn Words.next<T>(edit self, expected: Kind, parse: fn(Str) -> T?) -> T {
-  word = @peek() else fail Mistake.missing_word(expected, @items.join(" "))
-  parsed = parse(word) else fail Mistake.wrong_word(expected, word)
-  @position += 1
-  parsed
-}
-
-pub fn Words.finish(self) {
-  if @peek() is some(word) { fail Mistake.extra_word(word) }
-}
 
 // A number that doesn't fit an Int is none too, since it's outside every range.
 pub fn number(word: Str) -> Int? {

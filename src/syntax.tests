@@ -38,8 +38,3 @@ test "nothing else is a place" {
   expect place(each("", "r", "r16", "r256", "r01", "r00", "R1", "r-0", "r0x1", "1")) is none
   expect place(each("[", "[]", "[1", "1]", "[[1]]", "[256]", "[-1]", "[r1]")) is none
 }
-
-test "no message of any kind shows a character outside ASCII without saying so" (mistake: Mistake) {
-  message = "{mistake}"
-  expect message.bytes.is_ascii() or message.ends_with(" is not ASCII")
-}
