@@ -1,8 +1,8 @@
 // Reads a program's file, in each of the formats that it can be written in.
 import io
-import ./asm
 import ./hex
 import ./image { Image }
+import ./line_splitter { LineSplitter }
 import ./program
 import ./source
 
@@ -30,7 +30,7 @@ pub fn read_hex<Pieces: Iterator of List<u8>>(take text: Pieces) -> List<u8> {
 }
 
 pub fn read_assembly<Pieces: Iterator of List<u8>>(take text: Pieces) -> Image {
-  var parser = asm.Parser.new()
-  source.scan(text, (character, line_number) => parser.add(character, line_number))
-  parser.finish()
+  var splitter = LineSplitter.new()
+  source.scan(text, (character, line_number) => splitter.add(character, line_number))
+  splitter.finish()
 }

@@ -12,7 +12,7 @@ const max_word_size = 80
 const max_words = 2 + address_count
 
 // Takes the characters that source.scan finds.
-pub type Parser {
+pub type LineSplitter {
   word: List<u8> = [],
   earlier_words: List<Text> = [],
   has_label: Bool = false,
@@ -21,15 +21,15 @@ pub type Parser {
   // However long a line is, only this much of it is kept.
   claim @word.size <= max_word_size and @earlier_words.size <= max_words
 
-pub fn Parser.new() -> Parser { Parser {} }
+pub fn LineSplitter.new() -> LineSplitter { LineSplitter {} }
 
-pub fn Parser.add(edit self, character: u8, line_number: Int) {
+pub fn LineSplitter.add(edit self, character: u8, line_number: Int) {
   @add_to_line(character, line_number) catch mistake { fail BadLine { line_number, mistake } }
 }
 
-pub fn Parser.finish(self) -> Image { @assembler.finish() }
+pub fn LineSplitter.finish(self) -> Image { @assembler.finish() }
 
-fn Parser.add_to_line(edit self, character: u8, line_number: Int) {
+fn LineSplitter.add_to_line(edit self, character: u8, line_number: Int) {
   match character {
     ' ' | '\t' | ',' => @end_word(line_number)
     '\n' => {
@@ -48,11 +48,11 @@ fn Parser.add_to_line(edit self, character: u8, line_number: Int) {
   }
 }
 
-fn Parser.is_in_first_word(self) -> Bool {
+fn LineSplitter.is_in_first_word(self) -> Bool {
   not @word.is_empty() and @earlier_words.is_empty() and not @has_label
 }
 
-fn Parser.end_word(edit self, line_number: Int) {
+fn LineSplitter.end_word(edit self, line_number: Int) {
   if @word.is_empty() { return }
   word = @word.utf8_lossy()
   if @earlier_words.size == max_words { return @refuse_line(word, line_number) }
@@ -60,14 +60,14 @@ fn Parser.end_word(edit self, line_number: Int) {
   @word.clear()
 }
 
-fn Parser.refuse_long_word(edit self, line_number: Int) {
+fn LineSplitter.refuse_long_word(edit self, line_number: Int) {
   word = "{@word.trim_partial_char().utf8_lossy()}..."
   if @earlier_words.is_empty() { fail Mistake(:long_word, word) }
   @refuse_line(word, line_number)
 }
 
 // The line can't be right with this word, but its first mistake may be an earlier one.
-fn Parser.refuse_line(edit self, word: Text, line_number: Int) {
+fn LineSplitter.refuse_line(edit self, word: Text, line_number: Int) {
   @assembler.add_line(@earlier_words + [word], line_number)
   panic("no line has so many words, or so long a word")
 }
