@@ -31,8 +31,9 @@ pub fn Assembler.add_label(edit self, name: Str) {
 // The address after ff is 00.
 fn Assembler.next_address(self) -> Address { u8.wrap(@code.size) }
 
-pub fn Assembler.add_line(edit self, line: [Text], line_number: Int) {
-  var words = Words.new(line)
+pub fn Assembler.add_line(edit self, edit words: Words, line_number: Int) {
+  claim if old words.cut_off_at is not none { fails }
+
   mnemonic = words.next(:mnemonic, word => some("{word}"))
   match mnemonic {
     "init" => @inits.add(edit words)

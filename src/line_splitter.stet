@@ -4,6 +4,7 @@ import ./assembler { Assembler }
 import ./image { Image }
 import ./instruction { address_count }
 import ./mistake { BadLine, Mistake }
+import ./words { Words }
 
 // No word that's right comes near this. It's how much of a wrong one is kept for its message.
 const max_word_size = 80
@@ -32,12 +33,7 @@ pub fn LineSplitter.finish(self) -> Image { @assembler.finish() }
 fn LineSplitter.add_to_line(edit self, character: u8, line_number: Int) {
   match character {
     ' ' | '\t' | ',' => @end_word(line_number)
-    '\n' => {
-      @end_word(line_number)
-      if not @earlier_words.is_empty() { @assembler.add_line(@earlier_words, line_number) }
-      @earlier_words.clear()
-      @has_label = false
-    }
+    '\n' => @end_line(line_number)
     ':' if @is_in_first_word() => {
       @assembler.add_label(@word.utf8_lossy())
       @word.clear()
@@ -55,19 +51,32 @@ fn LineSplitter.is_in_first_word(self) -> Bool {
 fn LineSplitter.end_word(edit self, line_number: Int) {
   if @word.is_empty() { return }
   word = @word.utf8_lossy()
-  if @earlier_words.size == max_words { return @refuse_line(word, line_number) }
+  if @earlier_words.size == max_words { return @cut_line_off(word, line_number) }
   @earlier_words.push(word)
   @word.clear()
+}
+
+fn LineSplitter.end_line(edit self, line_number: Int) {
+  @end_word(line_number)
+  if not @earlier_words.is_empty() {
+    var words = Words.new(@earlier_words)
+    @assembler.add_line(edit words, line_number)
+  }
+
+  @earlier_words.clear()
+  @has_label = false
 }
 
 fn LineSplitter.refuse_long_word(edit self, line_number: Int) {
   word = "{@word.trim_partial_char().utf8_lossy()}..."
   if @earlier_words.is_empty() { fail Mistake(:long_word, word) }
-  @refuse_line(word, line_number)
+  @cut_line_off(word, line_number)
 }
 
-// The line can't be right with this word, but its first mistake may be an earlier one.
-fn LineSplitter.refuse_line(edit self, word: Text, line_number: Int) {
-  @assembler.add_line(@earlier_words + [word], line_number)
-  panic("no line has so many words, or so long a word")
+// Refuses the line at a word that there's no room for, or at an earlier mistake if it has one.
+fn LineSplitter.cut_line_off(edit self, word: Str, line_number: Int) {
+  claim fails
+
+  var words = Words.new(@earlier_words, cut_off_at: word)
+  @assembler.add_line(edit words, line_number)
 }
