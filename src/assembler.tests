@@ -2,6 +2,7 @@ import codec
 import ./assembly_model { modeled_assembly }
 import ./formats { read_assembly }
 import ./sample_texts { NotAscii, PieceSize, Pieces, mark }
+import ./samples { Few }
 
 fn assemble(text: [u8], piece_size: Size = 4096) -> Image {
   read_assembly(Pieces { rest: text, piece_size })
@@ -269,9 +270,6 @@ test "every short number is read as the plain assembler reads it, wherever it is
     for word in words { expect_modeled_answer("halt\n{before}{word}\n", 4096) }
   }
 }
-
-// There are few names and places, so that they're often repeated.
-type Few = Int where 0 <= it < 8
 
 type Statement =
   | blank

@@ -1,6 +1,8 @@
-// These are few, and near the end of memory, so that they often overlap or go past it.
-type Few = Int where 0 <= it < 8
+import ./samples { Few }
+
 type Values = List<u32> where 1 <= it.size <= 3
+
+// The places are few, and near the end of memory, so that they often overlap or go past it.
 type Given = register(Few, u32) | memory(from_end: Few, Values)
 type Givens = List<Given> where it.size <= 4
 

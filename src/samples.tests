@@ -8,15 +8,24 @@ pub fn program_of(words: [u16], start: StartingValues = StartingValues {}) -> Pr
   Program.load(bytes, start) catch _ { panic("a test's program has from 1 to 256 instructions") }
 }
 
+// With so few names or places to choose from, generated ones are often repeated.
+pub type Few = Int where 0 <= it < 8
+
 // A generated instruction. With few registers and addresses, instructions often depend on each
 // other, and jumps often land in the program.
-pub data Sketch { opcode: Digit, first: Few, second: Few, third: Few, byte: u8 }
+pub data Sketch {
+  opcode: Digit,
+  first: LowRegister,
+  second: LowRegister,
+  third: LowRegister,
+  byte: u8,
+}
 
 pub data ProgramSketch { body: Sketches, ending: Ending }
 
 pub type Sketches = List<Sketch> where it.size <= 24
 pub type Digit = u16 where it < 16
-pub type Few = u16 where it < 4
+pub type LowRegister = u16 where it < 4
 pub type Ending = halt | fall_off | wrap_around
 
 // These give the registers something to work on.
