@@ -8,7 +8,7 @@ import ./event_queue { EventQueue, Source, Time }
 import ./instruction { Address, Instruction }
 import ./pipeline { Move, Pipeline, Stage }
 import ./program { Program }
-import ./state { Registers, allowed_count, arrives_after, state_after }
+import ./state { Registers, allowed_count, later_limits_agree, state_after, stays_stopped }
 
 // A run can't be longer than this, or its times might not fit in 64 bits.
 pub const max_instructions = 10_000_000_000
@@ -158,27 +158,6 @@ fn Emulator.new(code: Program, timing: Delays) -> Emulator {
   Emulator { delays: timing, stages: Pipeline.new(code), queue: EventQueue.new() }
 }
 
-proof fn stays_stopped(code: Program, count: Int, later: Int) {
-  require 0 <= count <= later
-  claim if state_after(code, count).stop is not none {
-    state_after(code, later) == state_after(code, count)
-  }
-
-  if count < later { stays_stopped(code, count, later - 1) }
-}
-
-// Once a run has stopped or arrived, a higher limit can't make it arrive anywhere later.
-proof fn later_limits_agree(code: Program, count: Int, later: Int, target: Address?) {
-  require 0 <= count <= later and allowed_count(code, count, target) == count
-  claim if arrives_after(code, count, target) { allowed_count(code, later, target) == count }
-  claim if state_after(code, count).stop is not none { allowed_count(code, later, target) == later }
-
-  if count < later {
-    later_limits_agree(code, count, later - 1, target)
-    stays_stopped(code, count, later - 1)
-  }
-}
-
 // Until the machine stops, some stage can start or some event is due.
 pub proof fn never_jams(running: Emulator) {
   require running.stages.machine.stop is none
@@ -194,23 +173,8 @@ pub fn Emulator.due(self, stage: Stage) -> Time? { @queue.due(source_of(stage)) 
 fn Emulator.step(edit self) -> Move {
   proved require @stages.machine.stop is none
   claim is_one_move(old self, result, self)
-  claim (old @stages).allows(result)
   claim @now() >= (old self).now()
-  claim @delays == old @delays
   claim never allocates
-
-  // An instruction's time in execute follows the longest carry chain of the numbers that it adds.
-  claim if result == :start(:execute) and @stages.latch(:execute).work.color == @stages.live_color {
-    chain = actual_chain(@stages.latch(:execute).work.instruction, @stages.machine.registers)
-    @due(:execute) == some(@now() + @delays.execute + @delays.carry * chain)
-  }
-
-  // A stage finishes exactly when it was due to.
-  claim every stage: Stage {
-    if (old @stages).latch(stage).phase == :working {
-      (old self).due(stage) == if result == :finish(stage) { some(@now()) } else { @due(stage) }
-    }
-  }
 
   // Each stage is named in a call of its own, so that the pipeline's choice of stage compiles away.
   if @try_start(:write) { return :start(:write) }

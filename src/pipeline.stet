@@ -269,7 +269,8 @@ spec fn Pipeline.address_after_write(self) -> Address {
   }
 }
 
-spec fn Pipeline.execute_is_live(self) -> Bool {
+// Execute holds an instruction that isn't stale.
+pub spec fn Pipeline.execute_is_live(self) -> Bool {
   @execute.phase == :offering or (@execute.phase == :working and @execute.work.outcome is not none)
 }
 

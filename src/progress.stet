@@ -18,7 +18,7 @@ spec fn has_bounded_waits(running: Emulator) -> Bool {
     and ready_at(running, :fetch) <= now + max_delay
     and ready_at(running, :decode) <= now + max_delay
     and ready_at(running, :execute)
-      <= now + if is_executing(running) { 33 * max_delay } else { max_delay }
+      <= now + if running.stages.execute_is_live() { 33 * max_delay } else { max_delay }
     and ready_at(running, :write) <= now + 2 * max_delay
 }
 
@@ -26,16 +26,10 @@ spec fn ready_at(running: Emulator, source: Source) -> Int {
   running.queue.due(source) else running.now()
 }
 
-// Execute holds an instruction that isn't stale.
-spec fn is_executing(running: Emulator) -> Bool {
-  latch = running.stages.latch(:execute)
-  latch.phase == :offering or (latch.phase == :working and latch.work.outcome is not none)
-}
-
 // The next instruction will have been completed by this time.
 spec fn deadline(running: Emulator) -> Int {
   if running.stages.latch(:write).phase == :working { return ready_at(running, :write) }
-  if is_executing(running) { return ready_at(running, :execute) + 2 * max_delay }
+  if running.stages.execute_is_live() { return ready_at(running, :execute) + 2 * max_delay }
   if running.stages.redirection is not none { return ready_at(running, :branch) + 40 * max_delay }
   reaches_execute_by(running) + 35 * max_delay
 }

@@ -148,3 +148,24 @@ pub spec fn allowed_count(code: Program, limit: Int, target: Address?) -> Int {
   earlier = allowed_count(code, limit - 1, target)
   if arrives_after(code, earlier, target) { earlier } else { limit }
 }
+
+pub proof fn stays_stopped(code: Program, count: Int, later: Int) {
+  require 0 <= count <= later
+  claim if state_after(code, count).stop is not none {
+    state_after(code, later) == state_after(code, count)
+  }
+
+  if count < later { stays_stopped(code, count, later - 1) }
+}
+
+// Once a run has stopped or arrived, a higher limit can't make it arrive anywhere later.
+pub proof fn later_limits_agree(code: Program, count: Int, later: Int, target: Address?) {
+  require 0 <= count <= later and allowed_count(code, count, target) == count
+  claim if arrives_after(code, count, target) { allowed_count(code, later, target) == count }
+  claim if state_after(code, count).stop is not none { allowed_count(code, later, target) == later }
+
+  if count < later {
+    later_limits_agree(code, count, later - 1, target)
+    stays_stopped(code, count, later - 1)
+  }
+}
