@@ -19,7 +19,10 @@ pub fn period(timing: Delays) -> Size {
     any work: Work { timing.time_for(stage, work) == result }
   }
 
-  spec slowest = Work { outcome: Outcome { effect: :load(0, 0), carry_chain: adder.word_bits } }
+  spec slowest = Work {
+    fate: :carried_out(Outcome { effect: :load(0, 0), carry_chain: adder.word_bits }),
+  }
+
   prove timing.time_for(:fetch, slowest) == timing.fetch
   prove timing.time_for(:decode, slowest) == timing.decode
   prove timing.time_for(:execute, slowest) == timing.execute + timing.carry * adder.word_bits

@@ -24,7 +24,7 @@ pub fn Delays.time_for(self, stage: Stage, work: Work) -> Size {
   match stage {
     :fetch => @fetch
     :decode => @decode
-    :execute => @execute + @carry * (work.outcome?.carry_chain else 0)
+    :execute => @execute + @carry * (work.carry_chain() else 0)
     :write => @write + if work.effect() is :load(_, _) | :store(_, _) { @memory } else { 0 }
   }
 }

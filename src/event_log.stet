@@ -30,15 +30,14 @@ pub fn EventLog.add(self, edit out: Text, running: Emulator, move: Move, clocked
 
 fn add_finish(edit out: Text, running: Emulator, stage: Stage, clocked_time: Int) {
   work = running.stages.latch(stage).work
-  is_dropped = stage == :execute and work.outcome is none
-  verb = if stage == :write { "completes" } else if is_dropped { "drops" } else { "offers" }
+  verb = if stage == :write { "completes" } else if work.is_dropped() { "drops" } else { "offers" }
   add_action(edit out, running, stage, verb)
   if stage == :write {
     out.add(", which the clocked machine does at {clocked_time}")
   }
 
   if stage != :execute { return }
-  if work.outcome?.carry_chain is some(chain) { out.add(", after a carry chain of {chain}") }
+  if work.carry_chain() is some(chain) { out.add(", after a carry chain of {chain}") }
   if work.effect() is :jump(_) { out.add(", and turns {running.stages.live_color.name}") }
 }
 

@@ -1,6 +1,7 @@
 // The four stages and their handshakes, with no notion of time. The pipeline says which moves are
 // allowed, and gives the right answer whatever order they're made in. So delays, which only choose
 // that order, can't change the answer.
+import ./adder { ChainLength }
 import ./instruction { Address, Instruction }
 import ./program { Program }
 import ./state { Effect, Outcome, State, evaluate, state_after }
@@ -29,15 +30,29 @@ fn Color.flipped(self) -> Color {
   if self == :red { :blue } else { :red }
 }
 
-// An instruction on its way through. Execute gives it an outcome, unless its color is stale.
+// What becomes of an instruction. Execute decides as it accepts it.
+pub type Fate =
+  | undecided
+  | dropped  // Its color is stale, so it goes no further than execute.
+  | carried_out(Outcome)
+
+// An instruction on its way through.
 pub data Work {
   address: Address = 0,
   instruction: Instruction = :missing,
   color: Color = :red,
-  outcome: Outcome? = none,
+  fate: Fate = :undecided,
 }
 
-pub fn Work.effect(self) -> Effect { @outcome?.effect else :nothing }
+pub fn Work.is_dropped(self) -> Bool { @fate is :dropped }
+
+pub fn Work.effect(self) -> Effect {
+  if @fate is :carried_out(outcome) { outcome.effect } else { :nothing }
+}
+
+pub fn Work.carry_chain(self) -> ChainLength? {
+  if @fate is :carried_out(outcome) { outcome.carry_chain } else { none }
+}
 
 pub data Latch { phase: Phase = :empty, work: Work = Work {} }
 
@@ -73,7 +88,11 @@ pub type Pipeline {
   claim @execute_holds_the_one_after()
   claim @the_right_path_follows()
   claim if @execute.phase == :working {
-    (@execute.work.outcome is none) == (@execute.work.color != @live_color)
+    match @execute.work.fate {
+      :undecided => false
+      :dropped => @execute.work.color != @live_color
+      :carried_out(_) => @execute.work.color == @live_color
+    }
   }
 
 pub fn Pipeline.new(code: Program) -> Pipeline {
@@ -172,10 +191,10 @@ inline fn Pipeline.start(edit self, stage: Stage) {
     :decode => hand_over(edit @fetch, edit @decode)
     :execute => {
       hand_over(edit @decode, edit @execute)
-      @execute.work.outcome = if @execute.work.color == @live_color {
-        evaluate(@execute.work.instruction, @machine.registers)
+      @execute.work.fate = if @execute.work.color == @live_color {
+        :carried_out(evaluate(@execute.work.instruction, @machine.registers))
       } else {
-        none
+        :dropped
       }
     }
     :write => hand_over(edit @execute, edit @write)
@@ -194,7 +213,7 @@ inline fn Pipeline.finish(edit self, stage: Stage) {
     :fetch => @fetch.phase = :offering
     :decode => @decode.phase = :offering
     :execute => {
-      @execute.phase = if @execute.work.outcome is none { :empty } else { :offering }
+      @execute.phase = if @execute.work.is_dropped() { :empty } else { :offering }
       if @execute.work.effect() is :jump(destination) {
         @live_color = @live_color.flipped()
         @redirection = destination
@@ -216,8 +235,8 @@ spec fn keeps_or_passes_on(before: Pipeline, move: Move, after: Pipeline, stage:
   if after.latch(stage).is_holding() { return after.latch(stage).work == work }
   match stage {
     :fetch => after.decode == Latch { phase: :working, work }
-    :decode => after.execute.phase == :working
-      and Work { ..after.execute.work, outcome: work.outcome } == work
+    :decode =>
+      after.execute.phase == :working and Work { ..after.execute.work, fate: work.fate } == work
     :execute => after.write == Latch { phase: :working, work }
       or (move == :finish(:execute) and work.color != before.live_color)
     :write => after.completed == before.completed + 1
@@ -258,7 +277,7 @@ spec fn Pipeline.write_holds_the_next_instruction(self) -> Bool {
     or (@write.phase == :working
       and @machine.stop is none
       and @is_fetched_from(@write.work, @machine.next_address)
-      and @write.work.outcome == some(evaluate(@write.work.instruction, @machine.registers)))
+      and @write.work.fate == :carried_out(evaluate(@write.work.instruction, @machine.registers)))
 }
 
 spec fn Pipeline.address_after_write(self) -> Address {
@@ -271,7 +290,8 @@ spec fn Pipeline.address_after_write(self) -> Address {
 
 // Execute holds an instruction that isn't stale.
 pub spec fn Pipeline.execute_is_live(self) -> Bool {
-  @execute.phase == :offering or (@execute.phase == :working and @execute.work.outcome is not none)
+  @execute.phase == :offering
+    or (@execute.phase == :working and @execute.work.fate is :carried_out(_))
 }
 
 spec fn Pipeline.execute_holds_the_one_after(self) -> Bool {
@@ -280,7 +300,8 @@ spec fn Pipeline.execute_holds_the_one_after(self) -> Bool {
     or (@machine.stop is none
       and pending is not :stop(_)
       and @is_fetched_from(@execute.work, @address_after_write())
-      and @execute.work.outcome == some(evaluate(@execute.work.instruction, @machine.registers))
+      and @execute.work.fate
+        == :carried_out(evaluate(@execute.work.instruction, @machine.registers))
       and not (pending.written_register() is some(register)
         and @execute.work.instruction.reads(register)))
 }

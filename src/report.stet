@@ -98,13 +98,13 @@ fn Report.observe(edit self, running: Emulator, move: Move, edit out: Text) {
   if move == :start(:write) {
     work = running.stages.latch(:write).work
     cycles = @clock.add(work)
-    if work.outcome?.carry_chain is some(chain) {
+    if work.carry_chain() is some(chain) {
       @additions += 1
       @chain_total += chain
     }
 
     if @view == :table { @rows.add_written(edit out, work, cycles) }
-  } else if move == :finish(:execute) and running.stages.latch(:execute).work.outcome is none {
+  } else if move == :finish(:execute) and running.stages.latch(:execute).work.is_dropped() {
     @dropped += 1
     if @view == :table {
       @rows.add_dropped(edit out, running.stages.latch(:execute).work)

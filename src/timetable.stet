@@ -57,7 +57,7 @@ pub fn Timetable.add_dropped(self, edit out: Text, work: Work) {
 fn add_labels(edit out: Text, work: Work) {
   out.add("{work.address.hex(2)}  {work.instruction.assembly().pad_end(assembly_width)} ")
   out.add(work.color.name.pad_end("color".size))
-  if work.outcome?.carry_chain is some(chain) {
+  if work.carry_chain() is some(chain) {
     add_cell(edit out, chain, " carry".size)
   } else {
     add_spaces(edit out, " carry".size)
