@@ -48,7 +48,7 @@ fn LineSplitter.is_in_first_word(self) -> Bool {
   not @word.is_empty() and @earlier_words.is_empty() and not @has_label
 }
 
-fn LineSplitter.end_word(edit self, line_number: Int) {
+inline fn LineSplitter.end_word(edit self, line_number: Int) {
   if @word.is_empty() { return }
   word = @word.utf8_lossy()
   if @earlier_words.size == max_words { return @cut_line_off(word, line_number) }
