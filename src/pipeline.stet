@@ -114,6 +114,11 @@ pub fn Pipeline.has_reached(self, target: Address?) -> Bool {
   target == some(@machine.next_address) and @completed > 0 and @machine.stop is none
 }
 
+// Whether `move`, which has just been made, was execute dropping a stale instruction.
+pub fn Pipeline.has_just_dropped(self, move: Move) -> Bool {
+  move == :finish(:execute) and @execute.work.is_dropped()
+}
+
 pub inline fn Pipeline.allows(self, move: Move) -> Bool {
   @machine.stop is none and match move {
     :start(:fetch) => @fetch.phase == :empty

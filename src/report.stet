@@ -24,6 +24,9 @@ type Report {
   rows: Timetable,
   log: EventLog,
   clock: Clocked = Clocked.new(),
+
+  // When the clocked machine's stages finish the instruction that write last started.
+  latest_cycles: [Int; 4] = [0; 4],
   dropped: Int = 0,
   additions: Int = 0,
   chain_total: Int = 0,
@@ -63,9 +66,9 @@ pub fn run<E>(
   }
 
   ended = emulator.run(code, timing, limit, target, (running, move) => {
-    // The summary only counts what's written or dropped, and is faster for skipping the rest here.
-    if view == :summary and move is not :start(:write) | :finish(:execute) { return }
-    report.observe(running, move, edit line)
+    report.count(running.stages, move)
+    if view == :summary { return }
+    report.add_line(edit line, running, move)
     if not line.is_empty() {
       print(line)
       line.clear()
@@ -92,23 +95,28 @@ spec fn right_ending(code: Program, limit: Limit, target: Address?) -> Ending {
   if state_after(code, count).stop is some(reason) { :stopped(reason) } else { :reached_limit }
 }
 
-fn Report.observe(edit self, running: Emulator, move: Move, edit out: Text) {
-  if @view == :events { @log.add(edit out, running, move, @clocked_time()) }
-  if @view == :table and move is :start(stage) { @rows.note_start(running, stage) }
+// Keeps the summary's totals. It's given every move, in every view.
+inline fn Report.count(edit self, stages: Pipeline, move: Move) {
   if move == :start(:write) {
-    work = running.stages.latch(:write).work
-    cycles = @clock.add(work)
+    work = stages.latch(:write).work
+    @latest_cycles = @clock.add(work)
     if work.carry_chain() is some(chain) {
       @additions += 1
       @chain_total += chain
     }
-
-    if @view == :table { @rows.add_written(edit out, work, cycles) }
-  } else if move == :finish(:execute) and running.stages.latch(:execute).work.is_dropped() {
+  } else if stages.has_just_dropped(move) {
     @dropped += 1
-    if @view == :table {
-      @rows.add_dropped(edit out, running.stages.latch(:execute).work)
-    }
+  }
+}
+
+// Adds what the event log or the table shows for a move that has been counted, if anything.
+fn Report.add_line(edit self, edit out: Text, running: Emulator, move: Move) {
+  if @view == :events { return @log.add(edit out, running, move, @clocked_time()) }
+  if move is :start(stage) { @rows.note_start(running, stage) }
+  if move == :start(:write) {
+    @rows.add_written(edit out, running.stages.latch(:write).work, @latest_cycles)
+  } else if running.stages.has_just_dropped(move) {
+    @rows.add_dropped(edit out, running.stages.latch(:execute).work)
   }
 }
 

@@ -56,7 +56,8 @@ pub fn Timetable.add_dropped(self, edit out: Text, work: Work) {
 
 fn add_labels(edit out: Text, work: Work) {
   out.add("{work.address.hex(2)}  {work.instruction.assembly().pad_end(assembly_width)} ")
-  out.add(work.color.name.pad_end("color".size))
+  out.add(work.color.name)
+  add_spaces(edit out, "color".size - work.color.name.size)
   if work.carry_chain() is some(chain) {
     add_cell(edit out, chain, " carry".size)
   } else {
