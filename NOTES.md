@@ -21,8 +21,6 @@ None.
 ## Other rules
 
 ### The machine
-- The address after ff is 00, so a program of all 256 instructions can't run past its end.
-- A stage's own delay is at least 1 ns, and the other delays may be 0.
 - A stale instruction takes execute's base delay, and doesn't wait for registers.
 - An illegal word waits for no register, even if it looks like a load or a store. No fault pays the memory delay.
 - Events that are due together happen in this order: a branch's news, then write, execute, decode and fetch. So a fetch that starts just as the news arrives uses the new address. One that's under way finishes, with the old color.
@@ -44,6 +42,6 @@ None.
 - A line of assembly needn't end to be refused, if it has a word of over 80 bytes or more words than any `init` has. Such a word is named by how it begins, and only that part is looked at for a character outside ASCII. An `--init` or `--until` word of over 1,000 bytes is cut short in its message too, but all of it is looked at.
 
 ### What's printed
-- The summary lists only the registers and memory words that aren't zero. Instruction addresses are printed in hex, as are illegal words, and all other numbers in decimal.
+- Instruction addresses are printed in hex, as are illegal words, and all other numbers in decimal.
 - Whatever the delays, the columns line up for at least the table's first 200 lines and the event log's first 1,000. Later, a time that's too wide pushes the rest of its line along.
 - The report goes to standard output even after a fault. A closed pipe ends the run with 141.

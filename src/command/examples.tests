@@ -2,6 +2,8 @@
 import server/scenarios
 import ../main { ending, gcd_example, run_program, sort_example, with_tool }
 
+const readme: [u8] = embed "../../README.md"
+const carries_assembly: [u8] = embed "../../examples/carries.asm"
 const carries_example: [u8] = embed "../../examples/carries.hex"
 const fibonacci_example: [u8] = embed "../../examples/fibonacci.hex"
 const carries_output: [u8] = embed "../../examples/carries.out"
@@ -17,7 +19,14 @@ fn sorted_memory(options: Str) -> List<Text> {
 test "the table has each stage's times on both machines" with scenarios {
   with_tool(() => {
     expect run_program(carries_example, "--hex").stdout.bytes == carries_output
+    expect run_program(carries_assembly, "--asm").stdout.bytes == carries_output
   })
+}
+
+test "README.md shows the examples as they are" {
+  for shown in [carries_assembly, carries_output, sort_example] {
+    expect readme.contains(concat(["```text\n", shown, "```\n"]))
+  }
 }
 
 test "the examples give their answers, whichever delay is long" with scenarios {
