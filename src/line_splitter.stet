@@ -56,7 +56,7 @@ inline fn LineSplitter.end_word(edit self, line_number: Int) {
   @word.clear()
 }
 
-fn LineSplitter.end_line(edit self, line_number: Int) {
+inline fn LineSplitter.end_line(edit self, line_number: Int) {
   @end_word(line_number)
   if not @earlier_words.is_empty() {
     var words = Words.new(@earlier_words)
